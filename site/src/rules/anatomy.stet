@@ -1,0 +1,56 @@
+// What a strand grows into.
+import ./gene { Form, Gene, Pattern }
+
+// The distance from the middle of one segment to the next, in the units of every drawing.
+pub const pitch = 44
+
+// `x` is measured from the middle of the head.
+pub data Segment { key x: Int, gene: Gene }
+
+pub fn segments(strand: [Gene]) -> List<Segment> {
+  // There is one segment for each gene, and they follow the head in the strand's order.
+  claim result.size == strand.size
+  claim every i in 0..strand.size { result[i].gene == strand[i] and result[i].x > 0 }
+  claim every i in 1..strand.size { result[i].x == result[i - 1].x + pitch }
+
+  List.filled_by(strand.size, i => Segment { x: (i + 1) * pitch, gene: strand[i] })
+}
+
+pub fn tally(strand: [Gene], pattern: Pattern, form: Form) -> Int {
+  strand.count(it => it.pattern == pattern and it.form == form)
+}
+
+// A caterpillar needs a front, a middle and a hind pair of legs.
+pub fn can_walk(strand: [Gene]) -> Bool {
+  tally(strand, :zigzag, :legs) > 0
+    and tally(strand, :wave, :legs) > 0
+    and tally(strand, :spot, :legs) > 0
+}
+
+pub type Tone = plain | missing | spare | special
+pub data Feature { key text: Text, tone: Tone }
+
+// Lists what a breeder would want to know about a strand.
+pub fn features(strand: [Gene]) -> List<Feature> {
+  var found: List<Feature> = [
+    Feature { text: strand.size.with_noun("segment", "segments"), tone: :plain },
+  ]
+  for pattern in Pattern.all {
+    legs = tally(strand, pattern, :legs)
+    if legs == 0 {
+      found.push(Feature { text: "no {pattern.place} legs", tone: :missing })
+    }
+
+    note(edit found, legs - 1, "spare {pattern.place} pair", :spare)
+    note(edit found, tally(strand, pattern, :bud), "{pattern.part} bud", :special)
+    note(edit found, tally(strand, pattern, :part), pattern.part, :special)
+  }
+
+  found
+}
+
+fn note(edit found: List<Feature>, count: Int, noun: Str, tone: Tone) {
+  if count > 0 {
+    found.push(Feature { text: count.with_noun(noun, "{noun}s"), tone })
+  }
+}
