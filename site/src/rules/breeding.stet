@@ -1,0 +1,81 @@
+// Lining up a parent's strands, and hatching the young of two parents.
+import ./caterpillar { Birth, Caterpillar, name_for, wild_count }
+import ./gene { Strand }
+import ./repeats { mark_repeats }
+import ./trade { Crossing, can_cross, crossings }
+
+pub const brood_size = 4
+
+// A parent, and the place where its strands are about to cross. That's none only if they can't
+// cross anywhere, and then they're passed on whole.
+pub type Lineup { pub readonly parent: Caterpillar, pub readonly crossing: Crossing? }
+  claim if @crossing is some(at) { can_cross(@parent.worn, @parent.carried, at) }
+
+// Lets the strands fall together wherever `roll` picks.
+pub fn Lineup.new(parent: Caterpillar, roll: Size) -> Lineup {
+  places = crossings(parent.worn, parent.carried)
+  if places.is_empty() { return Lineup { parent, crossing: none } }
+  Lineup { parent, crossing: places[roll % places.size] }
+}
+
+pub fn Lineup.places(self) -> List<Crossing> { crossings(@parent.worn, @parent.carried) }
+
+pub fn Lineup.slip(self) -> Int { @crossing?.slip() else 0 }
+
+// Does nothing if the strands can't cross there.
+pub fn Lineup.cross_at(edit self, at: Crossing) {
+  if can_cross(@parent.worn, @parent.carried, at) { @crossing = at }
+}
+
+// Returns where the strands would catch if the carried one were let go at `slip`. Among equals, the
+// knot moves as little as it can.
+pub fn Lineup.nearest(self, slip: Int) -> Crossing? {
+  now = try @crossing
+  @places().min_by(at => ((at.slip() - slip).abs(), distance(at, now)))
+}
+
+// Returns the next place that they catch, toward the tail if `direction` is 1, or the head if
+// it's -1.
+pub fn Lineup.next(self, direction: Int) -> Crossing? {
+  now = try @crossing
+  @places().filter(at => (at.slip() - now.slip()) * direction > 0).min_by(at => distance(at, now))
+}
+
+fn distance(a: Crossing, b: Crossing) -> (Int, Int) {
+  ((a.slip() - b.slip()).abs(), (Int(a.top) - b.top).abs())
+}
+
+// The two strands that the parent will pass on.
+pub fn Lineup.outcome(self) -> (Strand, Strand) {
+  claim is_permutation(result.0 + result.1, @parent.worn + @parent.carried)
+
+  at = @crossing else return (@parent.worn, @parent.carried)
+  trade.trade(@parent.worn, @parent.carried, at)
+}
+
+fn Lineup.passed_on(self, brood: Int) -> (Strand, Strand) {
+  (first, second) = @outcome()
+  (
+    mark_repeats(first, :slip(brood, @parent.name)),
+    mark_repeats(second, :slip(brood, @parent.name)),
+  )
+}
+
+// Each of the four new strands is worn by one child and carried by another, and every child has a
+// strand from each parent. Broods are numbered from 1.
+pub fn hatch(mother: Lineup, father: Lineup, brood: Int) -> List<Caterpillar> {
+  (hers, his) = (mother.passed_on(brood), father.passed_on(brood))
+  like_her = Birth { brood, worn_from: mother.parent.name, carried_from: father.parent.name }
+  like_him = Birth { brood, worn_from: father.parent.name, carried_from: mother.parent.name }
+  [
+    child(0, like_her, hers.0, his.0),
+    child(1, like_her, hers.1, his.1),
+    child(2, like_him, his.0, hers.1),
+    child(3, like_him, his.1, hers.0),
+  ]
+}
+
+fn child(egg: Int, birth: Birth, worn: Strand, carried: Strand) -> Caterpillar {
+  id = wild_count + (birth.brood - 1) * brood_size + egg
+  Caterpillar { id, name: name_for(id), birth, worn, carried }
+}

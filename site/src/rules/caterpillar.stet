@@ -1,0 +1,51 @@
+// A caterpillar, and the three wild ones that every garden starts with.
+import ./gene { Gene, Pattern, Strand }
+
+// It has two strands. Its body follows `worn`, and `carried` shows only in its young.
+pub data Caterpillar {
+  key id: Size,
+  name: Text,
+  birth: Birth? = none,
+  worn: Strand,
+  carried: Strand,
+}
+
+pub data Birth { brood: Int, worn_from: Text, carried_from: Text }
+
+pub const wild_count = 3
+
+const names: List<Text> = """
+  Burdock Sorrel Teasel Pip Mallow Quince Tansy Bobbin Fig Juniper Nib Damson Wren Sloe Thimble
+  Vetch Inky Clove Dabble Heather Blot Plum Yarrow Ditto Comfrey Mote Iris Noodle Bilberry Echo
+  Fennel Scribble Lupin Crumb Woad Medlar Tuft Aster Doodle Rue Pickle Orris Twill Bramley
+  """.words()
+  .list()
+  .map(it => Text(it))
+
+// Once the names run out they start again with a number, so that no two are alike.
+pub fn name_for(id: Size) -> Text {
+  (name, round) = (names[id % names.size], id / names.size)
+  if round == 0 { name } else { "{name} {round + 1}" }
+}
+
+// Each has repeats of two patterns, so any two of them have one in common.
+pub fn wild_caterpillar(id: Size) -> Caterpillar {
+  strand = wild_run(:zigzag, id != 1) + wild_run(:wave, id != 2) + wild_run(:spot, id != 0)
+  Caterpillar { id, name: name_for(id), worn: strand, carried: strand }
+}
+
+fn wild_run(pattern: Pattern, is_repeated: Bool) -> List<Gene> {
+  legs = Gene { pattern, form: :legs }
+  if not is_repeated { return [legs] }
+  [
+    Gene { pattern, form: :bare, history: [:wild(1)] },
+    legs,
+    Gene { pattern, form: :bare, history: [:wild(2)] },
+  ]
+}
+
+pub fn Caterpillar.generation(self) -> Text {
+  if @birth is some(birth) { "brood {birth.brood}" } else { "wild" }
+}
+
+expect Set.of(List.filled_by(200, id => name_for(id))).size == 200
