@@ -1,0 +1,72 @@
+import random
+import ./repeats { is_same_gene }
+
+const pip = 3
+const mallow = 4
+
+fn first_brood() -> Garden {
+  var garden = Garden()
+  garden.hatch()
+  garden
+}
+
+fn names(garden: Garden) -> List<Text> { garden.adults.map(it => it.name) }
+
+test "a youngster is raised just once, and only if it can walk" {
+  var garden = first_brood()
+  for id in [pip, pip, mallow] { garden.raise(id) }
+  expect names(garden) == ["Pip", "Burdock", "Sorrel", "Teasel"]
+}
+
+test "a youngster eats three leaves at most" {
+  var garden = first_brood()
+  for _ in 0..4 { garden.feed(pip, :zigzag, 0) }
+  expect garden.young[0].smudged == [1, 1, 2]
+}
+
+test "an adult no longer changes" {
+  var garden = first_brood()
+  garden.raise(pip)
+  garden.feed(pip, :zigzag, 0)
+  expect garden.adult(pip) == garden.young[0].caterpillar
+}
+
+test "choosing the father as the mother swaps the two" {
+  var garden = Garden()
+  garden.choose(:mother, 1, 0)
+  expect (garden.mother.parent.name, garden.father.parent.name) == ("Sorrel", "Burdock")
+}
+
+test "neither a wild one nor a chosen parent can be let go" {
+  var garden = first_brood()
+  garden.raise(pip)
+  garden.choose(:father, pip, 0)
+  for id in [2, pip] { garden.release(id) }
+  expect garden.adults.size == 4
+  garden.choose(:father, 1, 0)
+  garden.release(pip)
+  expect names(garden) == ["Burdock", "Sorrel", "Teasel"]
+}
+
+// So of the genes of one pattern, at most one is an original, and the rest say where they began.
+test "over many generations, no repeat goes unmarked" {
+  var garden = Garden(), rng = random.new(each(0..5))
+  for _ in 0..40 {
+    for seat in Seat.all {
+      garden.choose(seat, garden.adults[rng.below(min(garden.adults.size, 6))].id, rng.below(1000))
+    }
+
+    garden.hatch()
+    for youngster in copy garden.young {
+      child = youngster.caterpillar
+      expect child.worn.all(gene => child.worn.count(it => is_same_gene(it, gene)) == 1)
+      if rng.chance(0.3) {
+        garden.feed(child.id, Pattern.all[rng.below(3)], rng.below(1000))
+      }
+
+      garden.raise(child.id)
+    }
+  }
+
+  expect garden.adults.any(adult => adult.worn.size > 10)
+}
