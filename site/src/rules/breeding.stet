@@ -1,4 +1,5 @@
 // Lining up a parent's strands, and hatching the young of two parents.
+import json { Json }
 import ./caterpillar { Birth, Caterpillar, name_for, wild_count }
 import ./gene { Strand }
 import ./repeats { mark_repeats }
@@ -10,6 +11,8 @@ pub const brood_size = 4
 // cross anywhere, and then they're passed on whole.
 pub type Lineup { pub readonly parent: Caterpillar, pub readonly crossing: Crossing? }
   claim if @crossing is some(at) { can_cross(@parent.worn, @parent.carried, at) }
+
+pub Lineup is Json
 
 // Lets the strands fall together wherever `roll` picks.
 pub fn Lineup.new(parent: Caterpillar, roll: Size) -> Lineup {

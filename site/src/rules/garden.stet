@@ -1,4 +1,5 @@
 // Everything that a player has, and the moves that change it.
+import json { Json }
 import ./anatomy { can_walk }
 import ./breeding { Lineup }
 import ./caterpillar { Caterpillar, wild_caterpillar, wild_count }
@@ -28,6 +29,8 @@ pub type Garden {
 }
   // Nobody joins the adults without all the legs that it needs.
   claim every adult in @adults { can_walk(adult.worn) }
+
+pub Garden is Json
 
 // The first pair's strands have already slipped, so that the first brood shows what a slip does.
 pub fn Garden.new() -> Garden {

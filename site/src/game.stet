@@ -1,0 +1,14 @@
+// The player's garden, which is saved after each move. Chance enters the game only here.
+import storage
+import ./rules/garden { Garden, Seat }
+
+live saved = storage.slot("garden", Garden())
+pub live garden = @saved.value
+
+// Every number up to 16 divides this one, so a roll picks evenly among a few choices.
+const sides = 720_720
+
+pub fn choose(seat: Seat, id: Size) {
+  roll = Random.below(sides)
+  @saved.change(it => it.choose(seat, id, roll))
+}

@@ -1,0 +1,18 @@
+.branch { display: flex; flex-direction: column; gap: 8px; min-width: 0 }
+h2 { font-size: 1.15rem; padding: 8px 4px 0 }
+h2 small { font: 0.85rem var(--font-sans); color: var(--muted-foreground) }
+.adults { display: flex; gap: 10px; padding: 4px; overflow: auto; scrollbar-width: thin }
+.adult { flex: none; width: 19rem; padding: 10px 12px }
+.adult:hover { --ripple: 0.6s }
+.chosen { border-color: var(--primary); box-shadow: 0 0 0 1px var(--primary) }
+header { display: flex; flex-wrap: wrap; align-items: baseline; gap: 0 6px }
+h3 { font-size: 1.05rem }
+.seats { display: flex; gap: 4px; margin-left: auto }
+.seats button { padding-inline: 8px }
+.seats [aria-pressed="true"] { background: var(--primary); color: white }
+
+@media (min-width: 960px) {
+  .branch { position: sticky; top: 8px; max-height: calc(100dvh - 16px) }
+  .adults { flex-direction: column }
+  .adult { width: auto }
+}

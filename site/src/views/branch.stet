@@ -1,0 +1,41 @@
+// The adults, from which the player chooses a pair.
+import ../game
+import ../rules/caterpillar { Caterpillar }
+import ../rules/garden { Seat }
+import ./portrait { Features, Portrait }
+
+pub view Branch() {
+  <aside class="branch" aria-labelledby="branch-title">
+    <h2 id="branch-title">
+      "On the branch " <small>{game.garden.adults.size.with_noun("adult", "adults")}</small>
+    </h2>
+    <div class="adults" tabindex="-1">
+      for adult in game.garden.adults { <Adult adult={adult}/> }
+    </div>
+  </aside>
+}
+
+view Adult(adult: Caterpillar) {
+  live taken = game.garden.seat_of(adult.id)
+
+  <article class="adult paper" class.chosen={@taken is not none} aria-label={adult.name}>
+    <header>
+      <h3>{adult.name}</h3>
+      <small class="muted">{adult.generation()}</small>
+      <div class="seats">
+        for seat in Seat.all {
+          <button
+            class="small"
+            aria-label="{seat.label}: {adult.name}"
+            aria-pressed={@taken == seat}
+            on.click={game.choose(seat, adult.id)}
+          >
+            {seat.label}
+          </button>
+        }
+      </div>
+    </header>
+    <Portrait strand={adult.worn} room={11}/>
+    <Features strand={adult.worn}/>
+  </article>
+}

@@ -1,0 +1,29 @@
+import ../rules/anatomy { features, pitch }
+import ../rules/gene { Gene }
+import ./creature { Body }
+import ./strand { Thread, Tiles }
+
+// A caterpillar with its strand beneath it. There's room for at least `room` segments, so that
+// portraits which share that number are drawn to the same scale.
+pub view Portrait(strand: [Gene], room: Int, highlight: Int? = none) {
+  live width = max(room, strand.size) * pitch + 100
+  live left = (strand.size * pitch - @width) / 2
+
+  <svg class="portrait" viewBox="{@left} -88 {@width} 208" role="img" aria-label={describe(strand)}>
+    if highlight is some(at) {
+      <rect class="highlight" x={(at + 1) * pitch - 23} y="-86" width="46" height="204" rx="20"/>
+    }
+    <Body strand={strand}/>
+    <g transform="translate(0 88)"><Thread genes={strand.size}/><Tiles strand={strand}/></g>
+  </svg>
+}
+
+pub fn describe(strand: [Gene]) -> Text {
+  "From head to tail: {strand.map(it => it.label()).join(", ")}"
+}
+
+pub view Features(strand: [Gene]) {
+  <ul class="features">
+    for feature in features(strand) { <li class="tone-{feature.tone.name}">{feature.text}</li> }
+  </ul>
+}
