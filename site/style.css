@@ -6,6 +6,7 @@
   --ink: #2e1a47;
   --gold: #eda52b;
   --teal: #2fa79b;
+  --font-size: 0.9375rem;
   --radius: 10px;
   --font-heading: "Iowan Old Style", "Palatino Linotype", Palatino, Georgia, "Liberation Serif", serif;
 }
@@ -19,8 +20,14 @@ body {
     #f7f2e3;
 }
 
+h2, h3 { font-family: var(--font-heading) }
 h1, h2, h3, p { margin: 0 }
 .paper { background: #fffdf6; border: 1px solid #ddd3bb; border-radius: 16px; box-shadow: 0 2px 0 #5b4a1f12 }
+
+/* Each screen opens with a sentence on what to do, and perhaps a button. */
+.lead { display: flex; flex-wrap: wrap; align-items: center; gap: 8px 24px; margin-bottom: 12px }
+.lead p { flex: 1 1 20rem }
+.two-up { display: grid; grid-template-columns: repeat(auto-fit, minmax(min(max(20rem, 40%), 100%), 1fr)); gap: 14px }
 
 /* A gene has the same colors on a body and on a strand. */
 .form-bare { --skin: #eadcf8; --marks: #a37ad6 }

@@ -5,6 +5,8 @@
   align-items: start;
   max-width: 1480px;
   margin: auto;
+  color: var(--ink);
+  background: none;
   padding: 18px clamp(12px, 2.5vw, 32px) 40px;
 }
 

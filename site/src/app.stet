@@ -1,4 +1,5 @@
 import ./views/branch { Branch }
+import ./views/pairing { Pairing }
 
 view Page() {
   <div class="page light">
@@ -10,6 +11,7 @@ view Page() {
         </p>
       </hgroup>
     </header>
+    <main><Pairing/></main>
     <Branch/>
   </div>
 }

@@ -1,6 +1,7 @@
 // The player's garden, which is saved after each move. Chance enters the game only here.
 import storage
 import ./rules/garden { Garden, Seat }
+import ./rules/trade { Crossing }
 
 live saved = storage.slot("garden", Garden())
 pub live garden = @saved.value
@@ -12,3 +13,5 @@ pub fn choose(seat: Seat, id: Size) {
   roll = Random.below(sides)
   @saved.change(it => it.choose(seat, id, roll))
 }
+
+pub fn cross_at(seat: Seat, at: Crossing) { @saved.change(it => it.cross_at(seat, at)) }

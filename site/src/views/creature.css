@@ -1,7 +1,7 @@
 .creature { stroke-linecap: round; stroke-linejoin: round }
 .skin, .face, .growth, .bobble { stroke: var(--ink); stroke-width: 2.5; stroke-linejoin: round }
 .skin { fill: var(--skin); transition: fill 0.6s }
-.face { fill: #d3e88f }
+.face { fill: #c3e070 }
 .bobble { fill: #f59ab5 }
 .growth { fill: var(--growth) }
 
@@ -23,6 +23,8 @@
 .eyes { stroke-width: 7; animation: blink 5s infinite; transform-origin: 0 -7px }
 .cheeks { stroke: #f5a3a8; stroke-width: 8 }
 .glow { fill: #ffe066; opacity: 0.4 }
+.perch { fill: #dcebb8 }
+.veins { fill: none; stroke: #bdd68c; stroke-width: 1.5; vector-effect: non-scaling-stroke }
 
 /* A drawing sets --ripple to the length of a stride to make its caterpillar move. */
 .ripple { animation: ripple var(--ripple, 0s) ease-in-out infinite alternate }

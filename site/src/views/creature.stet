@@ -90,3 +90,14 @@ pub view Head() {
     <path class="stalk" d="M-14 7q7 8 14 0"/>
   </g>
 }
+
+// A leaf for a caterpillar of this many segments to stand on.
+pub view Perch(genes: Int) {
+  <g class="perch" transform="translate(-48 0) scale({F64(genes * pitch + 96) / 100.0} 1)">
+    <path d="M0 52C8-70 62-84 100-34 92 80 40 66 0 52z"/>
+    <path
+      class="veins"
+      d="M0 52Q55 40 100-34M14 48Q16 0 24-30M36 36Q38-10 48-48M60 17Q62-20 70-48M50 26Q62 44 72 42"
+    />
+  </g>
+}

@@ -1,6 +1,6 @@
 import ../rules/anatomy { features, pitch }
 import ../rules/gene { Gene }
-import ./creature { Body }
+import ./creature { Body, Perch }
 import ./strand { Thread, Tiles }
 
 // A caterpillar with its strand beneath it. There's room for at least `room` segments, so that
@@ -13,6 +13,7 @@ pub view Portrait(strand: [Gene], room: Int, highlight: Int? = none) {
     if highlight is some(at) {
       <rect class="highlight" x={(at + 1) * pitch - 23} y="-86" width="46" height="204" rx="20"/>
     }
+    <Perch genes={strand.size}/>
     <Body strand={strand}/>
     <g transform="translate(0 88)"><Thread genes={strand.size}/><Tiles strand={strand}/></g>
   </svg>

@@ -1,4 +1,4 @@
 .card-back, .swatch { stroke: var(--ink); stroke-width: 1.5 }
 .card-back { fill: #fffdf6 }
 .swatch { fill: var(--skin); transition: fill 0.6s }
-.thread { stroke: #b9a8c9; stroke-width: 6; stroke-linecap: round }
+.thread { stroke: var(--thread, #b9a8c9); stroke-width: 6; stroke-linecap: round }

@@ -1,0 +1,82 @@
+// The chosen pair, with the strands that each is about to pass on.
+import icons { Icon }
+import ../game
+import ../rules/anatomy { pitch }
+import ../rules/breeding { Lineup }
+import ../rules/garden { Seat }
+import ../rules/gene { Gene }
+import ./portrait { Features, describe }
+import ./slider { StrandSlider }
+import ./strand { Thread, Tiles }
+
+pub view Pairing() {
+  <div class="lead">
+    <p>
+      "Drag a carried strand sideways. It catches only where the neighboring genes match. Then pick the knot where the two strands swap tails."
+    </p>
+  </div>
+  <div class="two-up">
+    for seat in Seat.all { <Parent seat={seat} lineup={game.garden.lineup(seat)}/> }
+  </div>
+}
+
+view Parent(seat: Seat, lineup: Lineup) {
+  (gold, teal) = lineup.outcome()
+  room = max(11, max(gold.size, teal.size))
+
+  <section class="parent paper" aria-label={seat.label}>
+    <h2>{lineup.parent.name} " " <small class="muted">"the {seat.name}"</small></h2>
+    <StrandSlider key={lineup.parent.id} lineup={lineup} on.cross={game.cross_at(seat, value)}/>
+    <div class="nudges">
+      <Nudge seat={seat} lineup={lineup} direction={-1}/>
+      <p class="slip" role="status">{slip_text(lineup)}</p>
+      <Nudge seat={seat} lineup={lineup} direction={1}/>
+    </div>
+    <div class="outcomes">
+      <p class="ledger">
+        "Genes in: {lineup.parent.worn.size} + {lineup.parent.carried.size}. Genes out: {gold.size} + {teal.size}."
+      </p>
+      <div class="gold"><Outcome strand={gold} room={room}/></div>
+      <div class="teal"><Outcome strand={teal} room={room}/></div>
+    </div>
+  </section>
+}
+
+fn slip_text(lineup: Lineup) -> Text {
+  if lineup.crossing is none { return "They can't cross, so there's no trade" }
+  if lineup.slip() != 0 {
+    return "Slipped by {lineup.slip().abs().with_noun("gene", "genes")}"
+  }
+
+  if lineup.places().all(it => it.slip() == 0) {
+    "Straight, with nowhere to slip"
+  } else {
+    "Lined up straight"
+  }
+}
+
+view Nudge(seat: Seat, lineup: Lineup, direction: Int) {
+  live next = lineup.next(direction)
+  live side = if direction < 0 { "left" } else { "right" }
+
+  <button
+    class="icon"
+    aria-label="Slide {lineup.parent.name}'s strand {@side}"
+    disabled={@next is none}
+    on.click={if @next is some(at) { game.cross_at(seat, at) }}
+  >
+    <Icon name={if direction < 0 { icons.arrow_left } else { icons.arrow_right }}/>
+  </button>
+}
+
+view Outcome(strand: [Gene], room: Int) {
+  <svg
+    viewBox="12 -27 {room * pitch + 20} 54"
+    role="img"
+    aria-label="New strand. {describe(strand)}"
+  >
+    <Thread genes={strand.size}/>
+    <Tiles strand={strand}/>
+  </svg>
+  <Features strand={strand}/>
+}

@@ -1,0 +1,67 @@
+import test_tabs { BrowserTab, css, open_tab }
+import ../reading { drawn }
+
+with test_tabs
+
+fn mother(tab: BrowserTab, selector: Str) -> List<Text> {
+  tab.texts(css("[aria-label=Mother] {selector}"))
+}
+
+test "the first screen shows a slip, and the two strands that it makes" {
+  tab = open_tab("/")
+  expect mother(tab, ".slip") == ["Slipped by 1 gene"]
+  expect mother(tab, ".ledger") == ["Genes in: 7 + 7. Genes out: 8 + 6."]
+  expect mother(tab, ".gold li") == ["8 segments", "1 spare front pair"]
+  expect mother(tab, ".teal li") == ["6 segments", "no front legs"]
+  expect drawn(tab, "[aria-label=Mother] .teal .tile")
+    == "bare zigzag, bare zigzag, bare wave, middle legs, bare wave, hind legs"
+
+  // The cut is after the second gene, at 110, and the gold strand ends after the eighth place.
+  expect tab.attribute(css("[aria-label=Mother] .ribbon.gold"), "d") == "M18 88H80L140 176H378"
+  expect tab.attribute(css("[aria-label=Mother] .ribbon.teal"), "d") == "M62 176H80L140 88H334"
+}
+
+test "the arrows slide one parent's strand, as far as there's a match" {
+  tab = open_tab("/")
+  expect tab.is_disabled("Slide Burdock's strand right")
+  tab.click("Slide Burdock's strand left")
+  expect tab.texts(css(".slip")) == ["Lined up straight", "Slipped by 1 gene"]
+  expect mother(tab, ".knot").size == 6
+  tab.click("Slide Burdock's strand left")
+  expect mother(tab, ".ledger") == ["Genes in: 7 + 7. Genes out: 6 + 8."]
+  expect mother(tab, ".knot").size == 2
+  expect tab.is_disabled("Slide Burdock's strand left")
+}
+
+test "another knot copies another gene, by the mouse or the keyboard" {
+  tab = open_tab("/")
+  tab.click("Cross Burdock's strands after gene 5")
+  expect mother(tab, ".gold li") == ["8 segments", "1 spare middle pair"]
+  tab.press_in("Cross Burdock's strands after gene 2", "enter")
+  expect mother(tab, ".gold li") == ["8 segments", "1 spare front pair"]
+}
+
+fn pull(tab: BrowserTab, pixels: F64) {
+  grip = css("[aria-label=Mother] .carried")
+  tab.point_at(grip, 250.0, 20.0)
+  tab.pointer_down()
+  tab.point_at(grip, 250.0 + pixels, 20.0)
+}
+
+test "a dragged strand catches at the nearest match" {
+  tab = open_tab("/")
+  (pixels, sizes) = each((-10.0, "8 + 6"), (-35.0, "7 + 7"), (-220.0, "6 + 8"))
+  pull(tab, pixels)
+  tab.pointer_up()
+  expect mother(tab, ".ledger") == ["Genes in: 7 + 7. Genes out: {sizes}."]
+  expect tab.count(css(".dragging")) == 0
+}
+
+test "an interrupted drag changes nothing" {
+  tab = open_tab("/")
+  pull(tab, -220.0)
+  expect tab.count(css(".dragging")) == 1
+  tab.fire_event(css(".dragging"), "pointercancel")
+  tab.pointer_up()
+  expect mother(tab, ".ledger") == ["Genes in: 7 + 7. Genes out: 8 + 6."]
+}

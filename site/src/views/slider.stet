@@ -1,0 +1,135 @@
+// A parent above its two strands. The lower one can be dragged, and a knot marks where they cross.
+import ../rules/anatomy { pitch }
+import ../rules/breeding { Lineup }
+import ../rules/trade { Crossing }
+import ./creature { Body, Perch }
+import ./portrait { describe }
+import ./strand { Thread, Tiles }
+
+const worn_y = 88
+const knot_y = 132
+const carried_y = 176
+
+// `pulled` is how far the pointer has moved, in the drawing's units.
+data Drag { pointer: Int, start_x: F64, pulled: F64 = 0.0 }
+
+pub view StrandSlider(lineup: Lineup, on.cross: Crossing) {
+  var drag: Drag? = none
+  live frame = frame_for(lineup)
+  live offset = F64(lineup.slip() * pitch) + (@drag?.pulled else 0.0)
+
+  fn follow(event: PointerEvent) {
+    held = @drag else return
+    if held.pointer != event.id { return }
+    @drag = Drag {
+      ..held,
+      pulled: (event.client_x - held.start_x) * F64(@frame.width) / event.width,
+    }
+  }
+
+  fn let_go() {
+    if @drag is none { return }
+    slip = (@offset / F64(pitch)).round().to_int() else lineup.slip()
+    @drag = none
+    if lineup.nearest(slip) is some(at) { on.cross(at) }
+  }
+
+  <svg
+    class="slider"
+    class.dragging={@drag is not none}
+    viewBox="{@frame.left} -88 {@frame.width} 296"
+    role="group"
+    aria-label="{lineup.parent.name}'s strands"
+    on.pointermove={follow(event)}
+    on.pointerup={let_go()}
+    on.pointercancel={@drag = none}
+  >
+    <Perch genes={lineup.parent.worn.size}/>
+    <Body strand={lineup.parent.worn}/>
+    if lineup.crossing is some(at) { <Ribbons lineup={lineup} at={at}/> }
+    <g
+      class="worn"
+      transform="translate(0 {worn_y})"
+      role="img"
+      aria-label="Worn strand. {describe(lineup.parent.worn)}"
+    >
+      <text x="10" y="5">"worn"</text>
+      if @drag is not none or lineup.crossing is none { <Thread genes={lineup.parent.worn.size}/> }
+      <Tiles strand={lineup.parent.worn}/>
+    </g>
+    // The empty handler makes the strand follow a pointer that has left it.
+    <g
+      class="carried"
+      style.translate="{@offset}px {carried_y}px"
+      role="img"
+      aria-label="Carried strand. {describe(lineup.parent.carried)}"
+      on.pointerdown={
+        if event.button == 0 { @drag = Drag { pointer: event.id, start_x: event.client_x } }
+      }
+      on.pointermove={}
+    >
+      <rect
+        class="grip"
+        x="-52"
+        y="-28"
+        width={lineup.parent.carried.size * pitch + 84}
+        height="56"
+        rx="16"
+      />
+      <text x="10" y="5">"carried"</text>
+      if @drag is not none or lineup.crossing is none {
+        <Thread genes={lineup.parent.carried.size}/>
+      }
+      <Tiles strand={lineup.parent.carried}/>
+    </g>
+    for at in lineup.places().filter(it => it.slip() == lineup.slip()) key at.top {
+      <Knot
+        at={at}
+        owner={lineup.parent.name}
+        is_tied={lineup.crossing == at}
+        on.tie={on.cross(at)}
+      />
+    }
+  </svg>
+}
+
+data Frame { left: Int, width: Int }
+
+// The frame has room for every possible slip, so that it holds still while a strand slides.
+fn frame_for(lineup: Lineup) -> Frame {
+  slips = lineup.places().map(it => it.slip())
+  first = min(0, slips.min() else 0)
+  last = max(lineup.parent.worn.size, lineup.parent.carried.size + (slips.max() else 0))
+  width = max(last - first, 9) * pitch + 110
+  Frame { left: ((first + last) * pitch - width) / 2, width }
+}
+
+fn cut_x(at: Crossing) -> Int { at.top * pitch + pitch / 2 }
+
+// Each ribbon runs through the genes of one of the strands that the trade will make.
+view Ribbons(lineup: Lineup, at: Crossing) {
+  x = cut_x(at)
+  (worn_start, carried_start) = (18, at.slip() * pitch + 18)
+  worn_end = worn_start + lineup.parent.worn.size * pitch + 8
+  carried_end = carried_start + lineup.parent.carried.size * pitch + 8
+
+  <path class="ribbon teal" d="M{carried_start} {carried_y}H{x - 30}L{x + 30} {worn_y}H{worn_end}"/>
+  <path class="ribbon gold" d="M{worn_start} {worn_y}H{x - 30}L{x + 30} {carried_y}H{carried_end}"/>
+}
+
+view Knot(at: Crossing, owner: Str, is_tied: Bool, on.tie) {
+  <g
+    class="knot"
+    transform="translate({cut_x(at)} {knot_y})"
+    role="button"
+    tabindex="0"
+    aria-label="Cross {owner}'s strands after gene {at.top}"
+    aria-pressed={is_tied}
+    on.click={on.tie()}
+    on.keydown.enter={on.tie()}
+    on.keydown.space.prevent={on.tie()}
+  >
+    <circle r="20" fill="transparent"/>
+    <circle class="bead" r="9"/>
+  </g>
+}
