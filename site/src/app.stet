@@ -1,4 +1,8 @@
+import widgets/dialog
+import widgets/tabs
+import ./screens { Screen }
 import ./views/branch { Branch }
+import ./views/nursery { Nursery }
 import ./views/pairing { Pairing }
 
 view Page() {
@@ -11,7 +15,30 @@ view Page() {
         </p>
       </hgroup>
     </header>
-    <main><Pairing/></main>
+    <Screens/>
     <Branch/>
+    <dialog.ConfirmDialog/>
   </div>
+}
+
+view Screens() {
+  <main>
+    <div id="screens-top" tabindex="-1">
+      <tabs.Tabs
+        id="screens"
+        aria-label="Places in the garden"
+        items={Screen.all}
+        selected={screens.current}
+        on.select={screens.select(value)}
+      >
+        view label(screen) { {screen.label} }
+      </tabs.Tabs>
+    </div>
+    <tabs.Panel id="screens">
+      match screens.current {
+        :pair => <Pairing/>
+        :nursery => <Nursery/>
+      }
+    </tabs.Panel>
+  </main>
 }

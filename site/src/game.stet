@@ -1,6 +1,7 @@
 // The player's garden, which is saved after each move. Chance enters the game only here.
 import storage
 import ./rules/garden { Garden, Seat }
+import ./rules/gene { Pattern }
 import ./rules/trade { Crossing }
 
 live saved = storage.slot("garden", Garden())
@@ -15,3 +16,12 @@ pub fn choose(seat: Seat, id: Size) {
 }
 
 pub fn cross_at(seat: Seat, at: Crossing) { @saved.change(it => it.cross_at(seat, at)) }
+
+pub fn hatch() { @saved.change(it => it.hatch()) }
+
+pub fn feed(id: Size, leaf: Pattern) {
+  roll = Random.below(sides)
+  @saved.change(it => it.feed(id, leaf, roll))
+}
+
+pub fn raise(id: Size) { @saved.change(it => it.raise(id)) }

@@ -7,7 +7,8 @@ h2 small { font: 0.85rem var(--font-sans); color: var(--muted-foreground) }
 .chosen { border-color: var(--primary); box-shadow: 0 0 0 1px var(--primary) }
 header { display: flex; flex-wrap: wrap; align-items: baseline; gap: 0 6px }
 h3 { font-size: 1.05rem }
-.seats { display: flex; gap: 4px; margin-left: auto }
+header small { margin-right: auto }
+.seats { display: flex; gap: 4px }
 .seats button { padding-inline: 8px }
 .seats [aria-pressed="true"] { background: var(--primary); color: white }
 

@@ -16,26 +16,32 @@ pub view Branch() {
 }
 
 view Adult(adult: Caterpillar) {
-  live taken = game.garden.seat_of(adult.id)
-
-  <article class="adult paper" class.chosen={@taken is not none} aria-label={adult.name}>
+  <article
+    class="adult paper"
+    class.chosen={game.garden.seat_of(adult.id) is not none}
+    aria-label={adult.name}
+  >
     <header>
       <h3>{adult.name}</h3>
       <small class="muted">{adult.generation()}</small>
-      <div class="seats">
-        for seat in Seat.all {
-          <button
-            class="small"
-            aria-label="{seat.label}: {adult.name}"
-            aria-pressed={@taken == seat}
-            on.click={game.choose(seat, adult.id)}
-          >
-            {seat.label}
-          </button>
-        }
-      </div>
+      <Seats adult={adult}/>
     </header>
     <Portrait strand={adult.worn} room={11}/>
     <Features strand={adult.worn}/>
   </article>
+}
+
+pub view Seats(adult: Caterpillar) {
+  <div class="seats">
+    for seat in Seat.all {
+      <button
+        class="small"
+        aria-label="{seat.label}: {adult.name}"
+        aria-pressed={game.garden.seat_of(adult.id) == seat}
+        on.click={game.choose(seat, adult.id)}
+      >
+        {seat.label}
+      </button>
+    }
+  </div>
 }

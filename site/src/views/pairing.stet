@@ -5,6 +5,7 @@ import ../rules/anatomy { pitch }
 import ../rules/breeding { Lineup }
 import ../rules/garden { Seat }
 import ../rules/gene { Gene }
+import ./hatching
 import ./portrait { Features, describe }
 import ./slider { StrandSlider }
 import ./strand { Thread, Tiles }
@@ -14,6 +15,9 @@ pub view Pairing() {
     <p>
       "Drag a carried strand sideways. It catches only where the neighboring genes match. Then pick the knot where the two strands swap tails."
     </p>
+    <button class="primary" on.click={hatching.hatch()}>
+      <Icon name={icons.egg}/>"Hatch their brood"
+    </button>
   </div>
   <div class="two-up">
     for seat in Seat.all { <Parent seat={seat} lineup={game.garden.lineup(seat)}/> }

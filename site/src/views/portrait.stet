@@ -10,10 +10,10 @@ pub view Portrait(strand: [Gene], room: Int, highlight: Int? = none) {
   live left = (strand.size * pitch - @width) / 2
 
   <svg class="portrait" viewBox="{@left} -88 {@width} 208" role="img" aria-label={describe(strand)}>
+    <Perch genes={strand.size}/>
     if highlight is some(at) {
       <rect class="highlight" x={(at + 1) * pitch - 23} y="-86" width="46" height="204" rx="20"/>
     }
-    <Perch genes={strand.size}/>
     <Body strand={strand}/>
     <g transform="translate(0 88)"><Thread genes={strand.size}/><Tiles strand={strand}/></g>
   </svg>

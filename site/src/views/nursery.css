@@ -1,0 +1,57 @@
+.youngster { display: flex; flex-direction: column; gap: 4px; padding: 12px 14px }
+header { display: flex; flex-wrap: wrap; align-items: center; gap: 2px 10px }
+h2 { font-size: 1.3rem }
+.news { font-size: 0.85rem; color: var(--muted-foreground) }
+footer { display: flex; align-items: center; gap: 6px; min-height: 3.7rem }
+.onward { display: flex; margin: 14px auto 0 }
+
+.leaf {
+  flex: 1;
+  flex-direction: column;
+  gap: 0;
+  height: auto;
+  padding: 5px 2px;
+  border-radius: 18px 4px;
+  line-height: 1.15;
+  background: #d5ecb3;
+  color: #2c4f14;
+}
+
+.leaf span { display: flex; align-items: center; gap: 3px; font-weight: 600; font-size: 0.85rem }
+.leaf small { font-size: 0.75rem; color: inherit }
+.leaf.risky { background: #f3ecd6; color: #54482a }
+.leaf.risky .odds { color: #9c2b14 }
+.leaf:disabled { filter: grayscale(1) }
+.raise { align-self: stretch; height: auto; background: var(--primary); color: white }
+.leaf:enabled:hover, .raise:enabled:hover { filter: brightness(0.94) }
+
+/* An egg rocks and bursts, and the youngster springs out of it. */
+.hatching { position: relative; margin-block: auto }
+.youngster:nth-child(2) { --wait: 0.15s }
+.youngster:nth-child(3) { --wait: 0.3s }
+.youngster:nth-child(4) { --wait: 0.45s }
+.fresh .hatchling { animation: spring 0.5s calc(0.55s + var(--wait, 0s)) cubic-bezier(0.3, 1.4, 0.6, 1) backwards }
+.fresh .egg { animation: burst 0.75s var(--wait, 0s) backwards }
+
+.egg {
+  position: absolute;
+  inset: 0;
+  width: 64px;
+  height: 82px;
+  margin: auto;
+  border: 2px solid var(--ink);
+  border-radius: 50% / 60% 60% 40% 40%;
+  background: radial-gradient(#bf98ee 3px, transparent 4px) 0 0 / 17px 19px, #f6eeff;
+  opacity: 0;
+  pointer-events: none;
+}
+
+@keyframes spring { from { scale: 0.1 0.4; opacity: 0 } }
+
+@keyframes burst {
+  0% { opacity: 1 }
+  25% { rotate: -14deg }
+  50% { rotate: 14deg }
+  75% { rotate: -8deg; scale: 1; opacity: 1 }
+  100% { scale: 1.6 }
+}

@@ -1,0 +1,106 @@
+// The latest brood, to feed and to raise.
+import icons { Icon }
+import ../game
+import ../rules/anatomy { can_walk }
+import ../rules/feeding { Outlook, leaf_name, outlook }
+import ../rules/garden { Youngster, appetite }
+import ../rules/gene { Pattern }
+import ../screens
+import ./branch { Seats }
+import ./hatching
+import ./portrait { Features, Portrait }
+
+pub view Nursery() {
+  if game.garden.young.is_empty() {
+    <p class="empty paper">"No eggs have hatched yet. Choose a pair, and hatch their brood."</p>
+  } else {
+    <div class="lead">
+      <p>
+        "A leaf smudges one gene of its kind, picked by chance: legs turn into a bud, and a bud into a horn, paddle or lamp. To be raised, a youngster must keep a front, a middle and a hind pair of legs."
+      </p>
+    </div>
+    <div class="two-up" class.fresh={hatching.crack_eggs.running}>
+      for youngster in game.garden.young key youngster.caterpillar.id {
+        <Cot youngster={youngster}/>
+      }
+    </div>
+  }
+  <button class="primary onward" on.click={screens.go_to(:pair)}>"Back to the pair"</button>
+}
+
+view Cot(youngster: Youngster) {
+  live child = youngster.caterpillar
+
+  <article class="youngster paper" aria-label="Young {@child.name}" tabindex="-1">
+    <header>
+      <h2>{@child.name}</h2>
+      <Features strand={@child.worn}/>
+    </header>
+    <div class="hatching">
+      <div class="egg"></div>
+      <div class="hatchling">
+        <Portrait strand={@child.worn} room={11} highlight={youngster.smudged.last()}/>
+      </div>
+    </div>
+    <p class="news" role="status">{news(youngster)}</p>
+    <footer>
+      if not youngster.is_raised {
+        for leaf in Pattern.all { <LeafButton youngster={youngster} leaf={leaf}/> }
+        <button
+          class="raise"
+          aria-label="Raise {@child.name}"
+          disabled={not can_walk(@child.worn)}
+          on.click={game.raise(@child.id)}
+        >
+          "Raise"
+        </button>
+      } else if game.garden.adult(@child.id) is some(adult) {
+        <span>"Make it the next"</span>
+        <Seats adult={adult}/>
+      }
+    </footer>
+  </article>
+}
+
+fn news(youngster: Youngster) -> Text {
+  worn = youngster.caterpillar.worn
+  if youngster.is_raised { return "It has grown up, and left the nursery." }
+  if not can_walk(worn) {
+    return "It can't climb to the branch, so it will live in the clover."
+  }
+
+  left = appetite - youngster.smudged.size
+  hunger = if left == 0 {
+    "It's full."
+  } else {
+    "It has room for {left.with_noun("leaf", "leaves")}."
+  }
+
+  at = youngster.smudged.last() else return hunger
+  "Gene {at + 1} smudged into a {worn[at].label()}. {hunger}"
+}
+
+view LeafButton(youngster: Youngster, leaf: Pattern) {
+  live chance = outlook(youngster.caterpillar.worn, leaf)
+
+  <button
+    class="leaf"
+    class.risky={@chance is :risky(_)}
+    data-leaf={leaf_name(leaf)}
+    disabled={not youngster.is_hungry() or @chance == :no_effect}
+    on.click={game.feed(youngster.caterpillar.id, leaf)}
+  >
+    <span><Icon name={icons.leaf}/>{leaf_name(leaf)}</span>
+    <small>"for {leaf.part}s"</small>
+    <small class="odds">{odds_text(@chance)}</small>
+  </button>
+}
+
+fn odds_text(chance: Outlook) -> Text {
+  match chance {
+    :no_effect => "no effect"
+    :safe => "safe"
+    :risky(1) => "takes last pair"
+    :risky(one_in) => "1 in {one_in} risk"
+  }
+}

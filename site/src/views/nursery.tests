@@ -1,0 +1,85 @@
+import test_tabs { BrowserTab, css, open_tab }
+import ../reading { drawn }
+
+with test_tabs
+
+fn hatched() -> BrowserTab {
+  tab = open_tab("/")
+  tab.click("Hatch their brood")
+  tab
+}
+
+fn of_pip(selector: Str) -> Text { css("[aria-label='Young Pip'] {selector}") }
+
+test "the nursery says when it's empty" {
+  tab = open_tab("/")
+  tab.click("Nursery")
+  expect tab.has_text(css(".empty"), "No eggs have hatched yet")
+}
+
+test "the young wear the four strands that the pair showed" {
+  tab = open_tab("/")
+  tab.click("Cross Burdock's strands after gene 5")
+  promised = ["Mother] .gold", "Mother] .teal", "Father] .gold", "Father] .teal"].map(
+    it => drawn(tab, "[aria-label={it} .tile")
+  )
+  tab.click("Hatch their brood")
+  expect tab.count(css(".youngster .segment")) == 28
+  for i, name in ["Pip", "Mallow", "Quince", "Tansy"] {
+    expect drawn(tab, "[aria-label='Young {name}'] .tile") == promised[i]
+    expect drawn(tab, "[aria-label='Young {name}'] .segment") == promised[i]
+  }
+}
+
+test "a leaf smudges a spare, and then the odds change" {
+  tab = hatched()
+  expect tab.texts(of_pip(".odds")) == ["safe", "takes last pair", "takes last pair"]
+  tab.click(of_pip("[data-leaf=Thistle]"))
+  expect tab.texts(of_pip("li")) == ["8 segments", "1 horn bud"]
+  expect tab.texts(of_pip(".odds"))[0] == "1 in 2 risk"
+  place = if drawn(tab, "[aria-label='Young Pip'] .segment").starts_with("bare zigzag, horn bud") {
+    2
+  } else {
+    3
+  }
+
+  expect tab.texts(of_pip(".news"))
+    == ["Gene {place} smudged into a horn bud. It has room for 2 leaves."]
+}
+
+test "one that's born short of legs, or loses them, can't be raised" {
+  tab = hatched()
+  expect tab.is_disabled("Raise Mallow") and not tab.is_disabled("Raise Pip")
+  tab.click(of_pip("[data-leaf=Cress]"))
+  expect tab.texts(of_pip(".tone-missing")) == ["no middle legs"]
+  expect tab.is_disabled("Raise Pip")
+}
+
+test "three leaves fill it up" {
+  tab = hatched()
+  for _ in 0..3 { tab.click(of_pip("[data-leaf=Thistle]")) }
+  expect tab.count(of_pip(".leaf[disabled]")) == 3
+}
+
+test "a raised one joins the branch, and can be a parent" {
+  tab = hatched()
+  tab.click("Raise Pip")
+  expect tab.texts(css(".adult h3")) == ["Pip", "Burdock", "Sorrel", "Teasel"]
+  tab.click(of_pip("[aria-label='Mother: Pip']"))
+  tab.click("Back to the pair")
+  expect tab.texts(css(".parent h2")) == ["Pip the mother", "Sorrel the father"]
+}
+
+test "hatching again asks first, if it would lose one that's been fed" {
+  tab = hatched()
+  tab.click(of_pip("[data-leaf=Thistle]"))
+  tab.click("The pair")
+  tab.click("Hatch their brood")
+  expect tab.has_text(css("dialog"), "Pip")
+  tab.click("Back to the nursery")
+  expect tab.is_visible("Raise Pip")
+  tab.click("The pair")
+  tab.click("Hatch their brood")
+  tab.click("Hatch anyway")
+  expect tab.texts(css(".youngster h2")) == ["Bobbin", "Fig", "Juniper", "Nib"]
+}
