@@ -27,6 +27,7 @@ h1, h2, h3, p { margin: 0 }
 /* Each screen opens with a sentence on what to do, and perhaps a button. */
 .lead { display: flex; flex-wrap: wrap; align-items: center; gap: 8px 24px; margin-bottom: 12px }
 .lead p { flex: 1 1 20rem }
+.picker { width: auto }
 .lead .primary { min-height: 2.75rem; padding-inline: 20px; font-weight: 600 }
 [role="tabpanel"] { padding: 0 }
 .two-up { display: grid; grid-template-columns: repeat(auto-fit, minmax(min(max(20rem, 40%), 100%), 1fr)); gap: 14px }

@@ -1,7 +1,9 @@
 import widgets/dialog
 import widgets/tabs
+import widgets/tooltips
 import ./screens { Screen }
 import ./views/branch { Branch }
+import ./views/diagram { Diagram }
 import ./views/nursery { Nursery }
 import ./views/pairing { Pairing }
 
@@ -17,6 +19,7 @@ view Page() {
     </header>
     <Screens/>
     <Branch/>
+    <tooltips.Tooltips/>
     <dialog.ConfirmDialog/>
   </div>
 }
@@ -38,6 +41,7 @@ view Screens() {
       match screens.current {
         :pair => <Pairing/>
         :nursery => <Nursery/>
+        :diagram => <Diagram/>
       }
     </tabs.Panel>
   </main>

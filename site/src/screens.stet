@@ -2,6 +2,7 @@
 pub table Screen | label: Str {
   pair           | "The pair"
   nursery        | "Nursery"
+  diagram        | "Strands"
 }
 
 pub var current = Screen.pair
@@ -12,4 +13,14 @@ pub fn select(screen: Screen) { @current = screen }
 pub fn go_to(screen: Screen) {
   @current = screen
   Window.focus("screens-top")
+}
+
+// The id of the caterpillar that the strand diagram is about.
+pub var subject: Size? = none
+
+pub fn pick_subject(id: Size) { @subject = id }
+
+pub fn show_diagram(id: Size) {
+  pick_subject(id)
+  go_to(:diagram)
 }

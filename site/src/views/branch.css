@@ -6,6 +6,7 @@ h2 small { font: 0.85rem var(--font-sans); color: var(--muted-foreground) }
 .adult:hover { --ripple: 0.6s }
 .chosen { border-color: var(--primary); box-shadow: 0 0 0 1px var(--primary) }
 header { display: flex; flex-wrap: wrap; align-items: baseline; gap: 0 6px }
+footer { display: flex; align-items: center }
 h3 { font-size: 1.05rem }
 header small { margin-right: auto }
 .seats { display: flex; gap: 4px }

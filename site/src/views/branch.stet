@@ -1,7 +1,9 @@
 // The adults, from which the player chooses a pair.
+import icons { Icon }
 import ../game
 import ../rules/caterpillar { Caterpillar }
 import ../rules/garden { Seat }
+import ../screens
 import ./portrait { Features, Portrait }
 
 pub view Branch() {
@@ -27,7 +29,10 @@ view Adult(adult: Caterpillar) {
       <Seats adult={adult}/>
     </header>
     <Portrait strand={adult.worn} room={11}/>
-    <Features strand={adult.worn}/>
+    <footer>
+      <Features strand={adult.worn}/>
+      <DiagramButton subject={adult}/>
+    </footer>
   </article>
 }
 
@@ -44,4 +49,15 @@ pub view Seats(adult: Caterpillar) {
       </button>
     }
   </div>
+}
+
+pub view DiagramButton(subject: Caterpillar) {
+  <button
+    class="icon small ghost end"
+    aria-label="{subject.name}'s strand diagram"
+    data-tip="Both strands, and where their repeats began"
+    on.click={screens.show_diagram(subject.id)}
+  >
+    <Icon name={icons.dna}/>
+  </button>
 }

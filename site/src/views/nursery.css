@@ -1,5 +1,5 @@
 .youngster { display: flex; flex-direction: column; gap: 4px; padding: 12px 14px }
-header { display: flex; flex-wrap: wrap; align-items: center; gap: 2px 10px }
+header { display: flex; align-items: center; gap: 2px 10px }
 h2 { font-size: 1.3rem }
 .news { font-size: 0.85rem; color: var(--muted-foreground) }
 footer { display: flex; align-items: center; gap: 6px; min-height: 3.7rem }

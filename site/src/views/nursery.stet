@@ -6,7 +6,7 @@ import ../rules/feeding { Outlook, leaf_name, outlook }
 import ../rules/garden { Youngster, appetite }
 import ../rules/gene { Pattern }
 import ../screens
-import ./branch { Seats }
+import ./branch { DiagramButton, Seats }
 import ./hatching
 import ./portrait { Features, Portrait }
 
@@ -35,6 +35,7 @@ view Cot(youngster: Youngster) {
     <header>
       <h2>{@child.name}</h2>
       <Features strand={@child.worn}/>
+      <DiagramButton subject={@child}/>
     </header>
     <div class="hatching">
       <div class="egg"></div>
