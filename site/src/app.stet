@@ -1,9 +1,11 @@
 import widgets/dialog
 import widgets/tabs
+import widgets/toasts
 import widgets/tooltips
 import ./screens { Screen }
 import ./views/branch { Branch }
 import ./views/diagram { Diagram }
+import ./views/guide { Guide, NextGoal }
 import ./views/nursery { Nursery }
 import ./views/pairing { Pairing }
 
@@ -20,12 +22,14 @@ view Page() {
     <Screens/>
     <Branch/>
     <tooltips.Tooltips/>
+    <toasts.ToastList/>
     <dialog.ConfirmDialog/>
   </div>
 }
 
 view Screens() {
   <main>
+    <NextGoal/>
     <div id="screens-top" tabindex="-1">
       <tabs.Tabs
         id="screens"
@@ -42,6 +46,7 @@ view Screens() {
         :pair => <Pairing/>
         :nursery => <Nursery/>
         :diagram => <Diagram/>
+        :guide => <Guide/>
       }
     </tabs.Panel>
   </main>

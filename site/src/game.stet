@@ -1,5 +1,6 @@
 // The player's garden, which is saved after each move. Chance enters the game only here.
 import storage
+import widgets/toasts
 import ./rules/garden { Garden, Seat }
 import ./rules/gene { Pattern }
 import ./rules/trade { Crossing }
@@ -24,4 +25,8 @@ pub fn feed(id: Size, leaf: Pattern) {
   @saved.change(it => it.feed(id, leaf, roll))
 }
 
-pub fn raise(id: Size) { @saved.change(it => it.raise(id)) }
+pub fn raise(id: Size) {
+  for breed in @saved.change(it => it.raise(id)) {
+    toasts.show("New in your field guide: {breed.title}", kind: :success)
+  }
+}

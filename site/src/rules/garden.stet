@@ -2,6 +2,7 @@
 import json { Json }
 import ./anatomy { can_walk }
 import ./breeding { Lineup }
+import ./breeds { Breed }
 import ./caterpillar { Caterpillar, wild_caterpillar, wild_count }
 import ./feeding { smudge }
 import ./gene { Pattern }
@@ -20,12 +21,16 @@ pub data Youngster { caterpillar: Caterpillar, smudged: List<Int> = [], is_raise
 
 pub fn Youngster.is_hungry(self) -> Bool { not @is_raised and @smudged.size < appetite }
 
+// The first of its breed to be raised. The field guide keeps it even after it has been let go.
+pub data Find { breed: Breed, caterpillar: Caterpillar }
+
 pub type Garden {
   pub readonly adults: List<Caterpillar>,
   mother: Lineup,
   father: Lineup,
   pub readonly young: List<Youngster> = [],
   pub readonly broods: Int = 0,
+  pub readonly finds: List<Find> = [],
 }
   // Nobody joins the adults without all the legs that it needs.
   claim every adult in @adults { can_walk(adult.worn) }
@@ -78,11 +83,21 @@ pub fn Garden.feed(edit self, id: Size, leaf: Pattern, roll: Size) {
   if smudge(edit youngster.caterpillar.worn, leaf, roll) is some(at) { youngster.smudged.push(at) }
 }
 
-pub fn Garden.raise(edit self, id: Size) {
-  index = @young.find_where(it => it.caterpillar.id == id and not it.is_raised) else return
-  if not can_walk(@young[index].caterpillar.worn) { return }
-  @adults.insert(0, @young[index].caterpillar)
+// Returns the breeds that it's the first of.
+pub fn Garden.raise(edit self, id: Size) -> List<Breed> {
+  index = @young.find_where(it => it.caterpillar.id == id and not it.is_raised) else return []
+  grown = @young[index].caterpillar
+  if not can_walk(grown.worn) { return [] }
+  @adults.insert(0, grown)
   @young[index].is_raised = true
+
+  firsts = Breed.all.filter(breed => breed.fits(grown.worn) and @first_of(breed) is none)
+  @finds += firsts.map(breed => Find { breed, caterpillar: grown })
+  firsts
+}
+
+pub fn Garden.first_of(self, breed: Breed) -> Caterpillar? {
+  @finds.first_where(it => it.breed == breed)?.caterpillar
 }
 
 // The wild ones always stay, so that a line that has lost its repeats can get them back.

@@ -14,7 +14,7 @@ fn names(garden: Garden) -> List<Text> { garden.adults.map(it => it.name) }
 
 test "a youngster is raised just once, and only if it can walk" {
   var garden = first_brood()
-  for id in [pip, pip, mallow] { garden.raise(id) }
+  for id in [pip, pip, mallow] { _ = garden.raise(id) }
   expect names(garden) == ["Pip", "Burdock", "Sorrel", "Teasel"]
 }
 
@@ -26,7 +26,7 @@ test "a youngster eats three leaves at most" {
 
 test "an adult no longer changes" {
   var garden = first_brood()
-  garden.raise(pip)
+  _ = garden.raise(pip)
   garden.feed(pip, :zigzag, 0)
   expect garden.adult(pip) == garden.young[0].caterpillar
 }
@@ -39,7 +39,7 @@ test "choosing the father as the mother swaps the two" {
 
 test "neither a wild one nor a chosen parent can be let go" {
   var garden = first_brood()
-  garden.raise(pip)
+  _ = garden.raise(pip)
   garden.choose(:father, pip, 0)
   for id in [2, pip] { garden.release(id) }
   expect garden.adults.size == 4
@@ -64,7 +64,7 @@ test "over many generations, no repeat goes unmarked" {
         garden.feed(child.id, Pattern.all[rng.below(3)], rng.below(1000))
       }
 
-      garden.raise(child.id)
+      _ = garden.raise(child.id)
     }
   }
 

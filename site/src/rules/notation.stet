@@ -1,4 +1,4 @@
-// A short way to write strands in tests. In "z.L. wP sB", each word is a run of one pattern, which
+// A short way to write strands by hand. In "z.L. wP sB", each word is a run of one pattern, which
 // its first letter names. Then "." is a bare gene, "L" is legs, "B" is a bud and "P" is a part.
 import ./gene { Form, Gene, Pattern, Strand }
 
