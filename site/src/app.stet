@@ -6,6 +6,7 @@ import ./screens { Screen }
 import ./views/branch { Branch }
 import ./views/diagram { Diagram }
 import ./views/guide { Guide, NextGoal }
+import ./views/night_trail { NightTrail }
 import ./views/nursery { Nursery }
 import ./views/pairing { Pairing }
 
@@ -46,6 +47,7 @@ view Screens() {
         :pair => <Pairing/>
         :nursery => <Nursery/>
         :diagram => <Diagram/>
+        :trail => <NightTrail/>
         :guide => <Guide/>
       }
     </tabs.Panel>

@@ -3,6 +3,7 @@ pub table Screen | label: Str {
   pair           | "The pair"
   nursery        | "Nursery"
   diagram        | "Strands"
+  trail          | "Night trail"
   guide          | "Field guide"
 }
 

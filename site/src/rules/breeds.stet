@@ -42,7 +42,7 @@ pub table hint(breed: Breed) -> Str {
   :night_light                    => "Slip at the spots for spare hind legs, and feed glowwort."
   :paddler                        => "Slip at the waves for spare middle legs, and feed cress."
   :patchwork                      => "Pair two with different parts. Then cross their child's strands between the two."
-  :pilgrim                        => "Pair a Patchwork with one that has the third part, and cross their child's strands."
+  :pilgrim                        => "Give a Patchwork's line the third part, and it can walk the whole night trail."
   :button                         => "Follow the short siblings, and collect the genes that have no repeats."
   :centipede or :long_train       => "Pair long with long. Longer repeats can slip further."
   :stag or :galley or :chandelier => "Build up spares first. Smudged copies match poorly, so breed back to a wild one if they won't slip."
