@@ -2,15 +2,19 @@ import widgets/dialog
 import widgets/tabs
 import widgets/toasts
 import widgets/tooltips
+import ./game
 import ./screens { Screen }
 import ./views/branch { Branch }
 import ./views/diagram { Diagram }
 import ./views/guide { Guide, NextGoal }
+import ./views/help { Help }
 import ./views/night_trail { NightTrail }
 import ./views/nursery { Nursery }
 import ./views/pairing { Pairing }
 
 view Page() {
+  var shows_help = false
+
   <div class="page light">
     <header class="masthead">
       <hgroup>
@@ -19,9 +23,14 @@ view Page() {
           "One gene, one segment. Breed spare copies, and smudge them into horns, paddles and lamps."
         </p>
       </hgroup>
+      <div class="row">
+        <button class="ghost" on.click={@shows_help = true}>"How it works"</button>
+        <button class="ghost" on.click={start_over()}>"New garden"</button>
+      </div>
     </header>
     <Screens/>
     <Branch/>
+    if @shows_help { <Help on.close={@shows_help = false}/> }
     <tooltips.Tooltips/>
     <toasts.ToastList/>
     <dialog.ConfirmDialog/>
@@ -30,6 +39,9 @@ view Page() {
 
 view Screens() {
   <main>
+    if game.is_unreadable {
+      <p class="alert warning">"Your saved garden couldn't be read, so this is a new one."</p>
+    }
     <NextGoal/>
     <div id="screens-top" tabindex="-1">
       <tabs.Tabs
@@ -52,4 +64,19 @@ view Screens() {
       }
     </tabs.Panel>
   </main>
+}
+
+action start_over() {
+  skip if running
+
+  detail = "This lets go of every caterpillar that you've bred, and empties your field guide."
+  if await dialog.confirm(
+    "Start a new garden?",
+    detail: detail,
+    accept: "Start over",
+    is_destructive: true,
+  ) {
+    game.start_over()
+    screens.go_to(:pair)
+  }
 }

@@ -7,6 +7,7 @@ import ./rules/trade { Crossing }
 
 live saved = storage.slot("garden", Garden())
 pub live garden = @saved.value
+pub live is_unreadable = @saved.is_unreadable
 
 // Every number up to 16 divides this one, so a roll picks evenly among a few choices.
 const sides = 720_720
@@ -30,3 +31,7 @@ pub fn raise(id: Size) {
     toasts.show("New in your field guide: {breed.title}", kind: :success)
   }
 }
+
+pub fn release(id: Size) { @saved.change(it => it.release(id)) }
+
+pub fn start_over() { @saved.set(Garden()) }

@@ -1,5 +1,6 @@
 // The adults, from which the player chooses a pair.
 import icons { Icon }
+import widgets/dialog
 import ../game
 import ../rules/caterpillar { Caterpillar }
 import ../rules/garden { Seat }
@@ -32,6 +33,16 @@ view Adult(adult: Caterpillar) {
     <footer>
       <Features strand={adult.worn}/>
       <DiagramButton subject={adult}/>
+      if game.garden.can_release(adult.id) {
+        <button
+          class="icon small ghost"
+          aria-label="Let {adult.name} go"
+          data-tip="Let go"
+          on.click={let_go(adult)}
+        >
+          <Icon name={icons.x}/>
+        </button>
+      }
     </footer>
   </article>
 }
@@ -60,4 +71,16 @@ pub view DiagramButton(subject: Caterpillar) {
   >
     <Icon name={icons.dna}/>
   </button>
+}
+
+action let_go(adult: Caterpillar) {
+  skip if running
+
+  if await dialog.confirm(
+    "Let {adult.name} go?",
+    detail: "You won't be able to breed from it again.",
+    accept: "Let go",
+  ) {
+    game.release(adult.id)
+  }
 }

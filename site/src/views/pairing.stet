@@ -13,7 +13,7 @@ import ./strand { Thread, Tiles }
 pub view Pairing() {
   <div class="lead">
     <p>
-      "Drag a carried strand sideways. It catches only where the neighboring genes match. Then pick the knot where the two strands swap tails."
+      "Choose two parents from the branch. Drag a carried strand sideways until it catches on matching genes, and pick the knot where the strands swap tails."
     </p>
     <button class="primary" on.click={hatching.hatch()}>
       <Icon name={icons.egg}/>"Hatch their brood"
