@@ -44,3 +44,8 @@ h1, h2, h3, p { margin: 0 }
 @media (prefers-reduced-motion: reduce) {
   * { animation: none !important; transition: none !important }
 }
+
+@media (max-width: 480px) {
+  [role="tablist"] { gap: 0; justify-content: space-between }
+  [role="tab"] { font-size: 0.875rem }
+}

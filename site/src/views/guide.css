@@ -3,7 +3,7 @@
 .plate:hover { --ripple: 0.6s }
 .plate p { font-size: 0.85rem }
 h2 { font-size: 1.15rem }
-h2 small { font: 0.8rem var(--font-sans); color: var(--muted-foreground) }
+h2 small { display: block; font: 0.8rem var(--font-sans); color: var(--muted-foreground) }
 .credit { font-weight: 600; color: var(--primary) }
 .shadow { filter: grayscale(1) blur(1px); opacity: 0.3; pointer-events: none }
 .goal { display: flex; align-items: center; gap: 10px; padding: 8px 14px; border-radius: 12px; background: var(--ink); color: #ffe58a }

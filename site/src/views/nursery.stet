@@ -16,7 +16,7 @@ pub view Nursery() {
   } else {
     <div class="lead">
       <p>
-        "A leaf smudges one gene of its kind, picked by chance: legs turn into a bud, and a bud into a horn, paddle or lamp. To be raised, a youngster must keep a front, a middle and a hind pair of legs."
+        "A leaf smudges one gene of its kind, picked by chance: legs turn into a bud, and a bud into a horn, paddle or lamp. To be raised, a youngster must keep a front, a middle and a hind pair of legs, so mind the risk on each leaf."
       </p>
     </div>
     <div class="two-up" class.fresh={hatching.crack_eggs.running}>
