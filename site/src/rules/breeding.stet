@@ -1,7 +1,7 @@
 // Lining up a parent's strands, and hatching the young of two parents.
 import json { Json }
 import ./caterpillar { Birth, Caterpillar, name_for, wild_count }
-import ./gene { Strand }
+import ./gene { Gene, Strand }
 import ./repeats { mark_repeats }
 import ./trade { Crossing, can_cross, crossings }
 
@@ -67,6 +67,13 @@ fn Lineup.passed_on(self, brood: Int) -> (Strand, Strand) {
 // Each of the four new strands is worn by one child and carried by another, and every child has a
 // strand from each parent. Broods are numbered from 1.
 pub fn hatch(mother: Lineup, father: Lineup, brood: Int) -> List<Caterpillar> {
+  // Nothing is gained or lost between the trade and the egg.
+  claim result.size == brood_size
+  claim looks_like(result[0].worn, mother.outcome().0) and result[3].carried == result[0].worn
+  claim looks_like(result[1].worn, mother.outcome().1) and result[2].carried == result[1].worn
+  claim looks_like(result[2].worn, father.outcome().0) and result[0].carried == result[2].worn
+  claim looks_like(result[3].worn, father.outcome().1) and result[1].carried == result[3].worn
+
   (hers, his) = (mother.passed_on(brood), father.passed_on(brood))
   like_her = Birth { brood, worn_from: mother.parent.name, carried_from: father.parent.name }
   like_him = Birth { brood, worn_from: father.parent.name, carried_from: mother.parent.name }
@@ -76,6 +83,12 @@ pub fn hatch(mother: Lineup, father: Lineup, brood: Int) -> List<Caterpillar> {
     child(2, like_him, his.0, hers.1),
     child(3, like_him, his.1, hers.0),
   ]
+}
+
+// Whether two strands are the same, apart from the notes on where their repeats began.
+spec fn looks_like(a: [Gene], b: [Gene]) -> Bool {
+  a.size == b.size
+    and every i in 0..a.size { a[i].pattern == b[i].pattern and a[i].form == b[i].form }
 }
 
 fn child(egg: Int, birth: Birth, worn: Strand, carried: Strand) -> Caterpillar {
