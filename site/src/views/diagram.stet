@@ -2,6 +2,7 @@
 import extra/zoomable { Zoomable }
 import ../game
 import ../rules/caterpillar { Caterpillar }
+import ../rules/gene { Gene }
 import ../rules/repeats { Repeat, repeats }
 import ../screens
 import ./picker { Picker }
@@ -25,13 +26,13 @@ pub view Diagram() {
     />
   </div>
   <div class="stack" key={subject.id}>
-    <Sheet subject={subject} is_worn={true}/>
-    <Sheet subject={subject} is_worn={false}/>
+    <Sheet subject={subject} strand={subject.worn} is_worn={true}/>
+    <Sheet subject={subject} strand={subject.carried} is_worn={false}/>
   </div>
 }
 
-view Sheet(subject: Caterpillar, is_worn: Bool) {
-  (strand, kind) = if is_worn { (subject.worn, "worn") } else { (subject.carried, "carried") }
+view Sheet(subject: Caterpillar, strand: [Gene], is_worn: Bool) {
+  kind = if is_worn { "worn" } else { "carried" }
   room = max(12, max(subject.worn.size, subject.carried.size))
 
   <section class="diagram paper" data-strand={kind}>
