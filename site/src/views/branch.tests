@@ -1,4 +1,5 @@
 import test_tabs { css, open_tab }
+import ../gardens { open_late_game }
 import ../reading { drawn }
 
 with test_tabs
@@ -17,4 +18,11 @@ test "the chosen pair outlasts a reload" {
   tab.click("Father: Teasel")
   tab.reload()
   expect tab.texts(css(".adult.chosen h3")) == ["Burdock", "Teasel"]
+}
+
+test "an adult's features and markings are those of its worn strand" {
+  tab = open_late_game()
+  expect tab.texts(css("[aria-label=Pip] li")) == ["8 segments", "1 horn"]
+  expect tab.count(css("[aria-label=Pip] .segment .spots")) == 1
+  expect tab.count(css("[aria-label=Pip] .tile .spots")) == 1
 }

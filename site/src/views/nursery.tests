@@ -83,3 +83,12 @@ test "hatching again asks first, if it would lose one that's been fed" {
   tab.click("Hatch anyway")
   expect tab.texts(css(".youngster h2")) == ["Bobbin", "Fig", "Juniper", "Nib"]
 }
+
+test "the gene that was smudged last is highlighted" {
+  tab = hatched()
+  tab.click(of_pip("[data-leaf=Thistle]"))
+  tab.click(of_pip("[data-leaf=Glowwort]"))
+
+  // Pip's hind legs are its eighth gene, whose middle is at 352.
+  expect tab.attribute(of_pip(".highlight"), "x") == "329"
+}

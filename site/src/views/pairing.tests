@@ -1,4 +1,5 @@
 import test_tabs { BrowserTab, css, open_tab }
+import ../gardens { open_late_game }
 import ../reading { drawn }
 
 with test_tabs
@@ -64,4 +65,18 @@ test "an interrupted drag changes nothing" {
   tab.fire_event(css(".dragging"), "pointercancel")
   tab.pointer_up()
   expect mother(tab, ".ledger") == ["Genes in: 7 + 7. Genes out: 8 + 6."]
+}
+
+test "where a parent's strands differ, its body follows the worn one" {
+  tab = open_late_game()
+  tab.click("Mother: Pip")
+  worn = "bare zigzag, horn, front legs, bare zigzag, bare wave, middle legs, bare wave, hind legs"
+  expect drawn(tab, "[aria-label=Mother] .segment") == worn
+  expect drawn(tab, "[aria-label=Mother] .worn .tile") == worn
+  expect drawn(tab, "[aria-label=Mother] .carried .tile")
+    == "front legs, bare wave, middle legs, bare wave, bare spot, hind legs, hind legs, bare spot"
+}
+
+test "strands of unequal length are each counted" {
+  expect mother(open_late_game(), ".ledger") == ["Genes in: 12 + 8. Genes out: 14 + 6."]
 }
