@@ -45,10 +45,6 @@ pub fn crossings(top: [Gene], bottom: [Gene]) -> List<Crossing> {
 
   var found = List<Crossing>()
   for i in 0..top.size {
-    invariant every at: Crossing {
-      if at.top < i and can_cross(top, bottom, at) { found.has(at) }
-    }
-
     for j in 0..bottom.size {
       invariant every at: Crossing {
         if (at.top < i or (at.top == i and at.bottom < j)) and can_cross(top, bottom, at) {
