@@ -3,7 +3,7 @@ import json { Json }
 import ./caterpillar { Birth, Caterpillar, name_for, wild_count }
 import ./gene { Gene, Strand }
 import ./repeats { mark_repeats }
-import ./trade { Crossing, can_cross, crossings }
+import ./trade { Crossing, can_cross, crossings, is_spliced }
 
 pub const brood_size = 4
 
@@ -16,23 +16,40 @@ pub Lineup is Json
 
 // Lets the strands fall together wherever `roll` picks.
 pub fn Lineup.new(parent: Caterpillar, roll: Size) -> Lineup {
+  claim result.parent == parent
+
   places = crossings(parent.worn, parent.carried)
   if places.is_empty() { return Lineup { parent, crossing: none } }
   Lineup { parent, crossing: places[roll % places.size] }
 }
 
-pub fn Lineup.places(self) -> List<Crossing> { crossings(@parent.worn, @parent.carried) }
+pub fn Lineup.places(self) -> List<Crossing> {
+  claim every at: Crossing {
+    result.has(at) == can_cross(@parent.worn, @parent.carried, at)
+  }
+
+  crossings(@parent.worn, @parent.carried)
+}
 
 pub fn Lineup.slip(self) -> Int { @crossing?.slip() else 0 }
 
 // Does nothing if the strands can't cross there.
 pub fn Lineup.cross_at(edit self, at: Crossing) {
+  claim @parent == old @parent
+  claim @crossing == if can_cross(@parent.worn, @parent.carried, at) { at } else { old @crossing }
+
   if can_cross(@parent.worn, @parent.carried, at) { @crossing = at }
 }
 
 // Returns where the strands would catch if the carried one were let go at `slip`. Among equals, the
 // knot moves as little as it can.
 pub fn Lineup.nearest(self, slip: Int) -> Crossing? {
+  claim (result is none) == (@crossing is none)
+  claim if result is some(caught) {
+    @places().has(caught)
+      and every at in @places() { (caught.slip() - slip).abs() <= (at.slip() - slip).abs() }
+  }
+
   now = try @crossing
   @places().min_by(at => ((at.slip() - slip).abs(), distance(at, now)))
 }
@@ -40,6 +57,17 @@ pub fn Lineup.nearest(self, slip: Int) -> Crossing? {
 // Returns the next place that they catch, toward the tail if `direction` is 1, or the head if
 // it's -1.
 pub fn Lineup.next(self, direction: Int) -> Crossing? {
+  // It goes the way that's asked, and passes over no match.
+  claim if result is some(caught) {
+    @places().has(caught) and (caught.slip() - @slip()) * direction > 0
+  }
+
+  claim every at in @places() {
+    if @crossing is not none and (at.slip() - @slip()) * direction > 0 {
+      result is some(caught) and (caught.slip() - @slip()).abs() <= (at.slip() - @slip()).abs()
+    }
+  }
+
   now = try @crossing
   @places().filter(at => (at.slip() - now.slip()) * direction > 0).min_by(at => distance(at, now))
 }
@@ -51,6 +79,14 @@ fn distance(a: Crossing, b: Crossing) -> (Int, Int) {
 // The two strands that the parent will pass on.
 pub fn Lineup.outcome(self) -> (Strand, Strand) {
   claim is_permutation(result.0 + result.1, @parent.worn + @parent.carried)
+
+  // They cross at the knot, and the first has the head of the worn strand.
+  claim if @crossing is some(knot) {
+    is_spliced(result.0, @parent.worn, knot.top, @parent.carried, knot.bottom)
+      and is_spliced(result.1, @parent.carried, knot.bottom, @parent.worn, knot.top)
+  } else {
+    result == (@parent.worn, @parent.carried)
+  }
 
   at = @crossing else return (@parent.worn, @parent.carried)
   trade.trade(@parent.worn, @parent.carried, at)

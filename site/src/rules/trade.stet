@@ -8,7 +8,11 @@ pub const tolerance = 2
 pub data Crossing { top: Size, bottom: Size }
 
 // How many places the bottom strand has slid toward the tail, to bring the two cuts together.
-pub fn Crossing.slip(self) -> Int { Int(@top) - @bottom }
+pub fn Crossing.slip(self) -> Int {
+  claim @bottom + result == @top
+
+  Int(@top) - @bottom
+}
 
 // The rule for slipping, in words of its own, so that it shares no mistake with the code.
 pub spec fn neighbors_match(top: [Gene], bottom: [Gene], at: Crossing) -> Bool {
@@ -60,6 +64,13 @@ pub fn crossings(top: [Gene], bottom: [Gene]) -> List<Crossing> {
   found
 }
 
+// Whether `made` is the first `kept` genes of `head`, and then all but the first `lost` of `tail`.
+pub spec fn is_spliced(made: [Gene], head: [Gene], kept: Int, tail: [Gene], lost: Int) -> Bool {
+  made.size == kept + tail.size - lost and every i in 0..made.size {
+    made[i] == if i < kept { head[i] } else { tail[i - kept + lost] }
+  }
+}
+
 // Cuts both strands, and swaps their tails.
 pub fn trade(top: Strand, bottom: Strand, at: Crossing) -> (Strand, Strand) {
   // No caller can trade at a place where the neighbors don't match.
@@ -67,6 +78,10 @@ pub fn trade(top: Strand, bottom: Strand, at: Crossing) -> (Strand, Strand) {
 
   // The strands that come out hold exactly the genes that went in.
   claim is_permutation(result.0 + result.1, top + bottom)
+
+  // Each keeps its own genes up to the cut, and goes on with the other's, all in their order.
+  claim is_spliced(result.0, top, at.top, bottom, at.bottom)
+  claim is_spliced(result.1, bottom, at.bottom, top, at.top)
 
   // One gains just as many as the strands slipped by, and the other loses them.
   claim result.0.size == bottom.size + at.slip() and result.1.size == top.size - at.slip()
