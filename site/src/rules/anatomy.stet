@@ -16,12 +16,19 @@ pub fn segments(strand: [Gene]) -> List<Segment> {
   List.filled_by(strand.size, i => Segment { x: (i + 1) * pitch, gene: strand[i] })
 }
 
+// For claims, so that they share no mistake with `tally`.
+pub spec fn has_gene(strand: [Gene], pattern: Pattern, form: Form) -> Bool {
+  any gene in strand { gene.pattern == pattern and gene.form == form }
+}
+
 pub fn tally(strand: [Gene], pattern: Pattern, form: Form) -> Int {
   strand.count(it => it.pattern == pattern and it.form == form)
 }
 
 // A caterpillar needs a front, a middle and a hind pair of legs.
 pub fn can_walk(strand: [Gene]) -> Bool {
+  claim result == every pattern: Pattern { has_gene(strand, pattern, :legs) }
+
   tally(strand, :zigzag, :legs) > 0
     and tally(strand, :wave, :legs) > 0
     and tally(strand, :spot, :legs) > 0
