@@ -1,6 +1,7 @@
 // The player's garden, which is saved after each move. Chance enters the game only here.
 import storage
 import widgets/toasts
+import ./rules/dice
 import ./rules/garden { Garden, Seat }
 import ./rules/gene { Pattern }
 import ./rules/trade { Crossing }
@@ -9,11 +10,8 @@ live saved = storage.slot("garden", Garden())
 pub live garden = @saved.value
 pub live is_unreadable = @saved.is_unreadable
 
-// Every number up to 16 divides this one, so a roll picks evenly among a few choices.
-const sides = 720_720
-
 pub fn choose(seat: Seat, id: Size) {
-  roll = Random.below(sides)
+  roll = dice.throw().number
   @saved.change(it => it.choose(seat, id, roll))
 }
 
@@ -22,7 +20,7 @@ pub fn cross_at(seat: Seat, at: Crossing) { @saved.change(it => it.cross_at(seat
 pub fn hatch() { @saved.change(it => it.hatch()) }
 
 pub fn feed(id: Size, leaf: Pattern) {
-  roll = Random.below(sides)
+  roll = dice.throw()
   @saved.change(it => it.feed(id, leaf, roll))
 }
 

@@ -1,6 +1,7 @@
 // A garden from late in a game, for page tests to start from.
 import json
 import test_tabs { BrowserTab, open_tab }
+import ./rules/dice { loaded }
 import ./rules/garden { Garden, Seat }
 import ./rules/gene { Pattern }
 import ./rules/trade { Crossing }
@@ -12,7 +13,7 @@ fn line_up(edit garden: Garden, seat: Seat, id: Size, top: Size, bottom: Size) {
 
 // Two lucky leaves turn a spare pair into a part.
 fn grow_part(edit garden: Garden, id: Size, leaf: Pattern) {
-  for _ in 0..2 { garden.feed(id, leaf, 0) }
+  for _ in 0..2 { garden.feed(id, leaf, loaded(0)) }
   _ = garden.raise(id)
 }
 

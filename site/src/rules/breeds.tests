@@ -2,6 +2,7 @@ import random
 import ./anatomy { can_walk }
 import ./breeding { Lineup }
 import ./caterpillar { wild_count }
+import ./dice { loaded }
 import ./feeding { outlook }
 import ./garden { Garden, Seat, appetite }
 import ./notation
@@ -58,7 +59,7 @@ fn rear_toward(edit garden: Garden, egg: Int, goal: [Gene], edit rng: random.Rng
         break
       }
 
-      garden.feed(id, leaf, rng.below(720))
+      garden.feed(id, leaf, loaded(rng.below(720)))
     }
   }
 

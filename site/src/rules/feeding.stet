@@ -1,6 +1,7 @@
 // Each kind of leaf smudges one gene of its pattern: legs become a bud, and a bud becomes a part.
 // Chance picks the gene, which is why a breeder wants spare copies.
 import ./anatomy { can_walk, has_gene, tally }
+import ./dice { Roll, sides, sides_divide_evenly }
 import ./gene { Gene, Pattern, Strand }
 
 pub table leaf_name(pattern: Pattern) -> Str {
@@ -55,7 +56,7 @@ spec fn unlucky_roll(strand: [Gene], leaf: Pattern) -> Int {
 }
 
 // Smudges the gene that `roll` picks, and returns its position, or none if there's none to smudge.
-pub fn smudge(edit strand: Strand, leaf: Pattern, roll: Size) -> Int? {
+pub fn smudge(edit strand: Strand, leaf: Pattern, roll: Roll) -> Int? {
   // Only that one gene changes.
   claim strand.size == (old strand).size
   claim every i in 0..strand.size { result == i or strand[i] == (old strand)[i] }
@@ -75,16 +76,18 @@ pub fn smudge(edit strand: Strand, leaf: Pattern, roll: Size) -> Int? {
   // A leaf that's called safe never costs a needed pair of legs.
   claim if outlook(old strand, leaf) == :safe and can_walk(old strand) { can_walk(strand) }
 
-  // Of each run of `one_in` rolls, a risky leaf takes the last pair on one, and on no other.
+  // A risky leaf takes the last pair on just one of each `one_in` rolls, with none left over.
   claim if outlook(old strand, leaf) is :risky(one_in) {
     0 <= unlucky_roll(old strand, leaf) < one_in
+      and sides % one_in == 0
       and has_gene(old strand, leaf, :legs)
-      and has_gene(strand, leaf, :legs) == (roll % one_in != unlucky_roll(old strand, leaf))
+      and has_gene(strand, leaf, :legs) == (roll.number % one_in != unlucky_roll(old strand, leaf))
   }
 
   places = targets(strand, leaf)
   if places.is_empty() { return none }
-  at = places[roll % places.size]
+  proof sides_divide_evenly(places.size)
+  at = places[roll.number % places.size]
   strand[at].form = if strand[at].form == :legs { :bud } else { :part }
   at
 }

@@ -1,8 +1,9 @@
+import ./dice { loaded }
 import ./notation { spell, strand }
 
 fn after_eating(text: Str, leaf: Pattern, roll: Size) -> Text {
   var genes: Strand = strand(text)
-  _ = smudge(edit genes, leaf, roll)
+  _ = smudge(edit genes, leaf, loaded(roll))
   spell(genes)
 }
 

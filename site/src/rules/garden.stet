@@ -4,6 +4,7 @@ import ./anatomy { can_walk }
 import ./breeding { Lineup }
 import ./breeds { Breed }
 import ./caterpillar { Caterpillar, wild_caterpillar, wild_count }
+import ./dice { Roll }
 import ./feeding { smudge }
 import ./gene { Pattern }
 import ./trade { Crossing }
@@ -77,7 +78,7 @@ pub fn Garden.hatch(edit self) {
   @young = breeding.hatch(@mother, @father, @broods).map(it => Youngster { caterpillar: it })
 }
 
-pub fn Garden.feed(edit self, id: Size, leaf: Pattern, roll: Size) {
+pub fn Garden.feed(edit self, id: Size, leaf: Pattern, roll: Roll) {
   index = @young.find_where(it => it.caterpillar.id == id and it.is_hungry()) else return
   edit youngster = @young[index]
   if smudge(edit youngster.caterpillar.worn, leaf, roll) is some(at) { youngster.smudged.push(at) }

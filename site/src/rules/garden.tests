@@ -1,4 +1,5 @@
 import random
+import ./dice { loaded }
 import ./repeats { is_same_gene }
 
 const pip = 3
@@ -20,14 +21,14 @@ test "a youngster is raised just once, and only if it can walk" {
 
 test "a youngster eats three leaves at most" {
   var garden = first_brood()
-  for _ in 0..4 { garden.feed(pip, :zigzag, 0) }
+  for _ in 0..4 { garden.feed(pip, :zigzag, loaded(0)) }
   expect garden.young[0].smudged == [1, 1, 2]
 }
 
 test "an adult no longer changes" {
   var garden = first_brood()
   _ = garden.raise(pip)
-  garden.feed(pip, :zigzag, 0)
+  garden.feed(pip, :zigzag, loaded(0))
   expect garden.adult(pip) == garden.young[0].caterpillar
 }
 
@@ -61,7 +62,7 @@ test "over many generations, no repeat goes unmarked" {
       child = youngster.caterpillar
       expect child.worn.all(gene => child.worn.count(it => is_same_gene(it, gene)) == 1)
       if rng.chance(0.3) {
-        garden.feed(child.id, Pattern.all[rng.below(3)], rng.below(1000))
+        garden.feed(child.id, Pattern.all[rng.below(3)], loaded(rng.below(1000)))
       }
 
       _ = garden.raise(child.id)

@@ -92,3 +92,20 @@ test "the gene that was smudged last is highlighted" {
   // Pip's hind legs are its eighth gene, whose middle is at 352.
   expect tab.attribute(of_pip(".highlight"), "x") == "329"
 }
+
+// Fair dice land outside these bounds less than once in 1,000 tries, and a test's dice never vary.
+test "a risky leaf takes the last pair about as often as it says" {
+  set_time_limit(120s)
+  tab = hatched()
+  tab.click(of_pip("[data-leaf=Thistle]"))
+  before = tab.stored(:local, "garden")
+  var losses = 0
+  for _ in 0..100 {
+    tab.store(:local, "garden", before)
+    expect tab.texts(of_pip(".odds"))[0] == "1 in 2 risk"
+    tab.click(of_pip("[data-leaf=Thistle]"))
+    if tab.is_disabled("Raise Pip") { losses += 1 }
+  }
+
+  expect 34 <= losses <= 66
+}

@@ -80,3 +80,15 @@ test "where a parent's strands differ, its body follows the worn one" {
 test "strands of unequal length are each counted" {
   expect mother(open_late_game(), ".ledger") == ["Genes in: 12 + 8. Genes out: 14 + 6."]
 }
+
+test "a chosen parent's strands fall together by chance" {
+  tab = open_tab("/")
+  var ledgers = Set<Text>()
+  for _ in 0..30 {
+    tab.click("Mother: Teasel")
+    tab.click("Mother: Burdock")
+    ledgers.add(mother(tab, ".ledger")[0])
+  }
+
+  expect ledgers.size == 3
+}

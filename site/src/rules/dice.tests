@@ -1,0 +1,2 @@
+// A test may choose how the dice fall.
+pub fn loaded(number: Size) -> Roll { Roll { number } }
