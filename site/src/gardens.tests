@@ -18,7 +18,7 @@ fn grow_part(edit garden: Garden, id: Size, leaf: Pattern) {
 }
 
 // Pip has a horn, Pip's child Bobbin adds a paddle, and Bobbin's child Damson adds a lamp.
-pub fn open_late_game() -> BrowserTab {
+pub fn late_game() -> Garden {
   (sorrel, pip, bobbin, damson) = (1, 3, 7, 11)
   var garden = Garden()
   garden.hatch()
@@ -30,8 +30,11 @@ pub fn open_late_game() -> BrowserTab {
   line_up(edit garden, :father, sorrel, 3, 2)
   garden.hatch()
   grow_part(edit garden, damson, :spot)
+  garden
+}
 
+pub fn open_late_game() -> BrowserTab {
   tab = open_tab("/")
-  tab.store(:local, "garden", json.encode(garden))
+  tab.store(:local, "garden", json.encode(late_game()))
   tab
 }

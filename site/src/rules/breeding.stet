@@ -1,16 +1,15 @@
 // Lining up a parent's strands, and hatching the young of two parents.
 import json { Json }
-import ./caterpillar { Birth, Caterpillar, name_for, wild_count }
+import ./caterpillar { Birth, Caterpillar, brood_size, egg_of, name_for, wild_count }
 import ./gene { Gene, Strand }
-import ./repeats { mark_repeats }
+import ./repeats { is_traced, mark_repeats, marking_traces }
 import ./trade { Crossing, can_cross, crossings, is_spliced }
-
-pub const brood_size = 4
 
 // A parent, and the place where its strands are about to cross. That's none only if they can't
 // cross anywhere, and then they're passed on whole.
 pub type Lineup { pub readonly parent: Caterpillar, pub readonly crossing: Crossing? }
   claim if @crossing is some(at) { can_cross(@parent.worn, @parent.carried, at) }
+  claim if @crossing is none { crossings(@parent.worn, @parent.carried).is_empty() }
 
 pub Lineup is Json
 
@@ -63,7 +62,7 @@ pub fn Lineup.next(self, direction: Int) -> Crossing? {
   }
 
   claim every at in @places() {
-    if @crossing is not none and (at.slip() - @slip()) * direction > 0 {
+    if (at.slip() - @slip()) * direction > 0 {
       result is some(caught) and (caught.slip() - @slip()).abs() <= (at.slip() - @slip()).abs()
     }
   }
@@ -93,7 +92,14 @@ pub fn Lineup.outcome(self) -> (Strand, Strand) {
 }
 
 fn Lineup.passed_on(self, brood: Int) -> (Strand, Strand) {
+  proved require brood >= 1 and @parent.has_hatched_by(brood - 1)
+  claim is_traced(result.0, brood) and is_traced(result.1, brood)
+
   (first, second) = @outcome()
+  spec (worn, carried) = (@parent.worn, @parent.carried)
+  spec knot = @crossing else Crossing { top: worn.size, bottom: carried.size }
+  proof marking_traces(first, worn, knot.top, carried, knot.bottom, brood, @parent.name)
+  proof marking_traces(second, carried, knot.bottom, worn, knot.top, brood, @parent.name)
   (
     mark_repeats(first, :slip(brood, @parent.name)),
     mark_repeats(second, :slip(brood, @parent.name)),
@@ -103,6 +109,10 @@ fn Lineup.passed_on(self, brood: Int) -> (Strand, Strand) {
 // Each of the four new strands is worn by one child and carried by another, and every child has a
 // strand from each parent. Broods are numbered from 1.
 pub fn hatch(mother: Lineup, father: Lineup, brood: Int) -> List<Caterpillar> {
+  proved require brood >= 1
+  proved require mother.parent.has_hatched_by(brood - 1) and father.parent.has_hatched_by(brood - 1)
+  claim every egg, it in result { egg_of(it.id) == (brood, egg) and it.has_hatched_by(brood) }
+
   // Nothing is gained or lost between the trade and the egg.
   claim result.size == brood_size
   claim looks_like(result[0].worn, mother.outcome().0) and result[3].carried == result[0].worn

@@ -1,5 +1,6 @@
 // A caterpillar, and the three wild ones that every garden starts with.
 import ./gene { Gene, Pattern, Strand }
+import ./repeats { is_traced }
 
 // It has two strands. Its body follows `worn`, and `carried` shows only in its young.
 pub data Caterpillar {
@@ -13,6 +14,7 @@ pub data Caterpillar {
 pub data Birth { brood: Int, worn_from: Text, carried_from: Text }
 
 pub const wild_count = 3
+pub const brood_size = 4
 
 const names: List<Text> = """
   Burdock Sorrel Teasel Pip Mallow Quince Tansy Bobbin Fig Juniper Nib Damson Wren Sloe Thimble
@@ -42,6 +44,22 @@ fn wild_run(pattern: Pattern, is_repeated: Bool) -> List<Gene> {
     legs,
     Gene { pattern, form: :bare, history: [:wild(2)] },
   ]
+}
+
+// Returns the brood that an id belongs to, and its place there. The wild ones count as brood 0.
+pub fn egg_of(id: Size) -> (Int, Int) {
+  if id < wild_count { return (0, id) }
+  ((id - wild_count) / brood_size + 1, (id - wild_count) % brood_size)
+}
+
+// Whether its id, its name and all that it says of its past fit a garden of this many broods.
+pub fn Caterpillar.has_hatched_by(self, broods: Int) -> Bool {
+  (brood, _) = egg_of(@id)
+  brood <= broods
+    and @name == name_for(@id)
+    and (@birth?.brood else 0) == brood
+    and is_traced(@worn, broods)
+    and is_traced(@carried, broods)
 }
 
 pub fn Caterpillar.generation(self) -> Text {

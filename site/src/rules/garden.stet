@@ -3,7 +3,7 @@ import json { Json }
 import ./anatomy { can_walk }
 import ./breeding { Lineup }
 import ./breeds { Breed }
-import ./caterpillar { Caterpillar, wild_caterpillar, wild_count }
+import ./caterpillar { Caterpillar, brood_size, egg_of, wild_caterpillar, wild_count }
 import ./dice { Roll }
 import ./feeding { smudge }
 import ./gene { Pattern }
@@ -18,13 +18,28 @@ pub table Seat | label: Str {
 }
 
 // `smudged` has the position of the gene that each meal changed.
-pub data Youngster { caterpillar: Caterpillar, smudged: List<Int> = [], is_raised: Bool = false }
+pub type Youngster {
+  pub readonly caterpillar: Caterpillar,
+  pub readonly smudged: List<Int> = [],
+  pub readonly is_raised: Bool = false,
+}
+  claim @smudged.size <= appetite
+  claim every at in @smudged {
+    0 <= at < @caterpillar.worn.size and @caterpillar.worn[at].form is :bud | :part
+  }
+  claim if @is_raised { can_walk(@caterpillar.worn) }
+
+pub Youngster is Json
 
 pub fn Youngster.is_hungry(self) -> Bool { not @is_raised and @smudged.size < appetite }
 
 // The first of its breed to be raised. The field guide keeps it even after it has been let go.
-pub data Find { breed: Breed, caterpillar: Caterpillar }
+pub type Find { pub readonly breed: Breed, pub readonly caterpillar: Caterpillar }
+  claim @breed.fits(@caterpillar.worn) and can_walk(@caterpillar.worn)
 
+pub Find is Json
+
+// Every move is proved to keep these claims, and a save that breaks one is refused as it's read.
 pub type Garden {
   pub readonly adults: List<Caterpillar>,
   mother: Lineup,
@@ -35,6 +50,34 @@ pub type Garden {
 }
   // Nobody joins the adults without all the legs that it needs.
   claim every adult in @adults { can_walk(adult.worn) }
+  // The wild ones never leave or change, and no two adults share an id.
+  claim every id in 0..wild_count { @adults.has(wild_caterpillar(id)) }
+  // allow(slow-guard): a browser has room for only a few thousand adults
+  claim every i, adult in @adults {
+    every j in 0..i { @adults[j].id != adult.id }
+  }
+  // The pair is two different adults.
+  claim @adults.has(@mother.parent) and @adults.has(@father.parent)
+  claim @mother.parent.id != @father.parent.id
+  // The nursery has the whole of the latest brood.
+  claim @young.size == if @broods == 0 { 0 } else { brood_size }
+  claim every egg, it in @young { egg_of(it.caterpillar.id) == (@broods, egg) }
+  // A youngster is on the branch only once it's been raised, and then it's the same there.
+  // allow(slow-guard): there are four young at most
+  claim every it in @young {
+    every adult in @adults {
+      if adult.id == it.caterpillar.id { it.is_raised and adult == it.caterpillar }
+    }
+  }
+  // Nobody comes from a brood that's yet to hatch, so a new brood's ids and names are new.
+  claim every adult in @adults { adult.has_hatched_by(@broods) }
+  claim every it in @young { it.caterpillar.has_hatched_by(@broods) }
+  claim every find in @finds { find.caterpillar.has_hatched_by(@broods) }
+  // The field guide has each breed once at most.
+  // allow(slow-guard): it stops at the first repeat, and there are only twelve breeds
+  claim every i, find in @finds {
+    every j in 0..i { @finds[j].breed != find.breed }
+  }
 
 pub Garden is Json
 
@@ -93,6 +136,12 @@ pub fn Garden.raise(edit self, id: Size) -> List<Breed> {
   @young[index].is_raised = true
 
   firsts = Breed.all.filter(breed => breed.fits(grown.worn) and @first_of(breed) is none)
+  prove Breed.all.all_distinct(it => it)
+  prove firsts.all_distinct(it => it)
+  prove every breed in firsts {
+    every find in @finds { find.breed != breed }
+  }
+
   @finds += firsts.map(breed => Find { breed, caterpillar: grown })
   firsts
 }

@@ -1,3 +1,4 @@
+import json
 import random
 import ./dice { loaded }
 import ./repeats { is_same_gene }
@@ -67,6 +68,8 @@ test "over many generations, no repeat goes unmarked" {
 
       _ = garden.raise(child.id)
     }
+
+    expect json.try_decode<Garden>(json.encode(garden)) == garden
   }
 
   expect garden.adults.any(adult => adult.worn.size > 10)

@@ -1,11 +1,42 @@
 // A repeat begins when a trade first puts two copies of the very same gene on one strand.
 import ./gene { Gene, Origin, Strand }
+import ./trade { is_spliced }
 
 // Whether two genes are the same one, however each has been smudged since.
 pub fn is_same_gene(a: Gene, b: Gene) -> Bool { a.pattern == b.pattern and a.history == b.history }
 
+// Whether every repeat on a strand says where it began, in the wild or in one of this many broods.
+pub fn is_traced(strand: [Gene], broods: Int) -> Bool {
+  every i, gene in strand {
+    (every j in 0..i {
+      strand[j].pattern != gene.pattern or strand[j].history != gene.history
+    }) and gene.history.all(origin => has_begun_by(origin, broods))
+  }
+}
+
+fn has_begun_by(origin: Origin, broods: Int) -> Bool {
+  match origin {
+    :wild(_) => true
+    :slip(brood, _) => 1 <= brood <= broods
+  }
+}
+
+spec fn are_twins(a: Gene, b: Gene) -> Bool { a.pattern == b.pattern and a.history == b.history }
+
+spec fn comes_again(strand: [Gene], at: Int) -> Bool {
+  any j in 0..at { are_twins(strand[j], strand[at]) }
+}
+
 // Writes `origin` into the history of each gene that the strand holds for a second time.
 pub fn mark_repeats(strand: Strand, origin: Origin) -> Strand {
+  claim every i in 0..strand.size {
+    if comes_again(strand, i) {
+      result[i].history == strand[i].history + [origin]
+    } else {
+      result[i].history == strand[i].history
+    }
+  }
+
   // Marking only takes notes: it adds, drops, moves and smudges nothing.
   claim result.size == strand.size
   claim every i in 0..strand.size {
@@ -13,6 +44,50 @@ pub fn mark_repeats(strand: Strand, origin: Origin) -> Strand {
   }
 
   List.filled_by(strand.size, i => marked(strand[i], strand[..i], origin))
+}
+
+// A trade can put a gene on a strand twice, but not three times. So one mark tells the two apart.
+pub proof fn marking_traces(
+  made: Strand,
+  head: [Gene],
+  kept: Int,
+  tail: [Gene],
+  lost: Int,
+  brood: Int,
+  parent: Text,
+) {
+  require 0 <= kept <= head.size
+    and 0 <= lost <= tail.size
+    and is_spliced(made, head, kept, tail, lost)
+  require brood >= 1 and is_traced(head, brood - 1) and is_traced(tail, brood - 1)
+  claim is_traced(mark_repeats(made, :slip(brood, parent)), brood)
+
+  spec new = Origin.slip(brood, parent)
+  spec marks = mark_repeats(made, new)
+  prove every i in 0..made.size {
+    every origin in made[i].history { has_begun_by(origin, brood - 1) }
+  }
+
+  prove every i in 0..made.size {
+    every j in 0..i {
+      if are_twins(made[j], made[i]) { j < kept <= i }
+    }
+  }
+
+  prove every i in 0..made.size { comes_again(made, i) == marks[i].history.has(new) }
+  prove every i in 0..made.size {
+    every j in 0..i {
+      if are_twins(marks[j], marks[i]) { are_twins(made[j], made[i]) }
+    }
+  }
+
+  prove every i in 0..made.size {
+    every j in 0..i { not are_twins(marks[j], marks[i]) }
+  }
+
+  prove every i in 0..made.size {
+    every origin in marks[i].history { has_begun_by(origin, brood) }
+  }
 }
 
 fn marked(take gene: Gene, ahead: [Gene], origin: Origin) -> Gene {

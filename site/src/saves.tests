@@ -1,0 +1,123 @@
+// A save may have been damaged, or written by hand. One that play couldn't have made is refused.
+import json { Json }
+import test_tabs { css, open_tab }
+import ./gardens { late_game }
+import ./rules/anatomy { can_walk }
+import ./rules/breeds { Breed }
+import ./rules/caterpillar { Birth, Caterpillar, name_for }
+import ./rules/garden { Garden }
+import ./rules/trade { Crossing }
+
+// These have a saved garden's fields and none of its rules, so that a test can write anything.
+data LooseLineup { parent: Caterpillar, crossing: Crossing? }
+data LooseYoungster { caterpillar: Caterpillar, smudged: List<Int>, is_raised: Bool }
+
+data LooseFind { breed: Breed, caterpillar: Caterpillar }
+
+data Save {
+  adults: List<Caterpillar>,
+  mother: LooseLineup,
+  father: LooseLineup,
+  young: List<LooseYoungster>,
+  broods: Int,
+  finds: List<LooseFind>,
+}
+
+Save is Json
+
+// The adults are Damson, Bobbin, Pip and the wild three, and the pair is Bobbin and Sorrel. Of the
+// young, Damson has eaten twice and been raised, and the others haven't.
+fn save_after(damage: fn(edit Save)) -> Text {
+  var save = json.decode<Save>(json.encode(late_game())) catch _ { panic("the fields differ") }
+  damage(edit save)
+  json.encode(save)
+}
+
+fn is_refused(damage: fn(edit Save)) -> Bool { json.try_decode<Garden>(save_after(damage)) is none }
+
+test "an undamaged save reads back as it was" {
+  expect json.try_decode<Garden>(save_after((edit _) => {})) == late_game()
+}
+
+test "strands that can cross must have a knot" {
+  expect is_refused((edit it) => it.mother.crossing = none)
+  expect is_refused((edit it) => it.father.crossing = none)
+}
+
+test "the wild ones must all be there, as they were" {
+  expect is_refused((edit it) => it.adults.clear())
+  expect is_refused((edit it) => _ = it.adults.pop())
+  expect is_refused((edit it) => it.adults[5].carried = it.adults[3].carried)
+}
+
+test "each adult can walk, and has an id and a name of its own" {
+  expect is_refused((edit it) => it.adults[2].worn[2].form = :bud)
+  expect is_refused((edit it) => it.adults.push(it.adults[2]))
+  expect is_refused((edit it) => it.adults[2].name = "Bobbin")
+  expect is_refused((edit it) => it.adults[2].birth = none)
+
+  // The next brood would hand out this id again.
+  expect is_refused((edit it) => it.adults[2] = reborn(it.adults[2], id: 15, brood: 4))
+  expect not is_refused((edit it) => it.adults[2] = reborn(it.adults[2], id: 10, brood: 2))
+}
+
+fn reborn(like: Caterpillar, id: Size, brood: Int) -> Caterpillar {
+  birth = Birth { brood, worn_from: "Pip", carried_from: "Sorrel" }
+  Caterpillar { ..like, id, name: name_for(id), birth }
+}
+
+test "the pair must be two different adults" {
+  expect is_refused((edit it) => it.father = it.mother)
+  expect is_refused((edit it) => _ = it.adults.remove(1))
+  expect is_refused((edit it) => it.adults[1].worn[0].form = :part)
+}
+
+test "the nursery must hold the latest brood" {
+  expect is_refused((edit it) => it.broods = each(-5, 0, 2, 4, Int.max_value()))
+  expect is_refused((edit it) => it.young.clear())
+  expect is_refused((edit it) => it.young.push(it.young[3]))
+  expect is_refused((edit it) => it.young[2] = it.young[1])
+}
+
+test "a youngster's meals must fit its strand and its appetite" {
+  expect is_refused((edit it) => it.young[0].smudged = [each(40, 14, -1, 0)])
+  expect is_refused((edit it) => it.young[0].smudged += it.young[0].smudged)
+}
+
+test "a youngster is on the branch only if it was raised, and then unchanged" {
+  expect is_refused((edit it) => it.young[0].is_raised = false)
+  expect is_refused((edit it) => it.young[0].caterpillar.worn[0].form = :part)
+}
+
+test "one that's short of legs can't have been raised" {
+  expect not can_walk(late_game().young[1].caterpillar.worn)
+  expect is_refused((edit it) => it.young[1].is_raised = true)
+}
+
+test "the field guide has each breed once, and a true example of it" {
+  expect is_refused((edit it) => it.finds.push(it.finds[0]))
+  expect is_refused((edit it) => it.finds[0].breed = :chandelier)
+}
+
+test "each repeat must have begun in a brood that has hatched" {
+  expect is_refused((edit it) => it.adults[2].worn[2].history = [])
+  brood = each(0, 4, Int.min_value())
+  expect is_refused((edit it) => it.adults[2].worn[2].history = [:slip(brood, "Burdock")])
+}
+
+test "the page warns of a refused save, keeps a copy, and plays on" with test_tabs {
+  damaged = save_after((edit it) => match each(0..4) {
+    0 => it.young[0].smudged = [40]
+    1 => it.broods = -5
+    2 => it.adults.clear()
+    else => it.father = it.mother
+  })
+
+  tab = open_tab("/")
+  tab.store(:local, "garden", damaged)
+  tab.reload()
+  expect tab.is_visible("Your saved garden couldn't be read, so this is a new one.")
+  tab.click("Hatch their brood")
+  expect tab.texts(css(".youngster h2")) == ["Pip", "Mallow", "Quince", "Tansy"]
+  expect tab.stored(:local, "garden.unread") == damaged
+}
