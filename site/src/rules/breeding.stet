@@ -120,6 +120,12 @@ pub fn hatch(mother: Lineup, father: Lineup, brood: Int) -> List<Caterpillar> {
   claim looks_like(result[2].worn, father.outcome().0) and result[0].carried == result[2].worn
   claim looks_like(result[3].worn, father.outcome().1) and result[1].carried == result[3].worn
 
+  // Each child names the parents that its two strands came from.
+  claim every egg, it in result {
+    (first, second) = if egg < 2 { (mother, father) } else { (father, mother) }
+    it.birth == Birth { brood, worn_from: first.parent.name, carried_from: second.parent.name }
+  }
+
   (hers, his) = (mother.passed_on(brood), father.passed_on(brood))
   like_her = Birth { brood, worn_from: mother.parent.name, carried_from: father.parent.name }
   like_him = Birth { brood, worn_from: father.parent.name, carried_from: mother.parent.name }

@@ -6,7 +6,7 @@ import ./breeds { Breed }
 import ./caterpillar { Caterpillar, brood_size, egg_of, wild_caterpillar, wild_count }
 import ./dice { Roll }
 import ./feeding { smudge }
-import ./gene { Pattern }
+import ./gene { Pattern, Strand }
 import ./trade { Crossing }
 
 // How many leaves a youngster can eat.
@@ -102,6 +102,16 @@ pub fn Garden.seat_of(self, id: Size) -> Seat? {
 
 // One that's in the other seat swaps with its partner, so that nobody is paired with itself.
 pub fn Garden.choose(edit self, seat: Seat, id: Size, roll: Size) {
+  claim identical(self, Garden { ..old self, mother: @mother, father: @father })
+  claim if @adults.any(it => it.id == id) {
+    @lineup(seat).parent.id == id
+  } else {
+    identical(self, old self)
+  }
+
+  // The partner's strands stay as the player left them.
+  claim [old @mother, old @father].has(if seat == :mother { @father } else { @mother })
+
   if @seat_of(id) is some(taken) {
     if taken != seat { (@mother, @father) = (@father, @mother) }
     return
@@ -112,23 +122,88 @@ pub fn Garden.choose(edit self, seat: Seat, id: Size, roll: Size) {
 }
 
 pub fn Garden.cross_at(edit self, seat: Seat, at: Crossing) {
+  claim identical(self, Garden { ..old self, mother: @mother, father: @father })
+  claim @mother.parent == old @mother.parent and @father.parent == old @father.parent
+  claim if seat == :mother { @father == old @father } else { @mother == old @mother }
+  claim if @lineup(seat).places().has(at) { @lineup(seat).crossing == at } else { self == old self }
+
   if seat == :mother { @mother.cross_at(at) } else { @father.cross_at(at) }
 }
 
 // The new brood takes the place of the last one.
 pub fn Garden.hatch(edit self) {
+  claim identical(self, Garden { ..old self, broods: old @broods + 1, young: @young })
+
+  // It's the brood of the pair as they were shown, and none of it has eaten or been raised.
+  claim every egg, it in @young {
+    it.caterpillar == breeding.hatch(@mother, @father, @broods)[egg]
+      and it.smudged.is_empty()
+      and not it.is_raised
+  }
+
   @broods += 1
   @young = breeding.hatch(@mother, @father, @broods).map(it => Youngster { caterpillar: it })
 }
 
 pub fn Garden.feed(edit self, id: Size, leaf: Pattern, roll: Roll) {
+  claim identical(self, Garden { ..old self, young: @young })
+
+  // Only the one that's named eats, and only while it has room and hasn't been raised.
+  claim every egg, was in old @young {
+    if was.caterpillar.id == id and not was.is_raised and was.smudged.size < 3 {
+      is_after_meal(@young[egg], was, leaf, roll)
+    } else {
+      @young[egg] == was
+    }
+  }
+
   index = @young.find_where(it => it.caterpillar.id == id and it.is_hungry()) else return
   edit youngster = @young[index]
   if smudge(edit youngster.caterpillar.worn, leaf, roll) is some(at) { youngster.smudged.push(at) }
 }
 
+// The meal changes the worn strand as `smudge` says, and nothing else about the caterpillar.
+spec fn is_after_meal(now: Youngster, was: Youngster, leaf: Pattern, roll: Roll) -> Bool {
+  (worn, changed) = smudged_copy(was.caterpillar.worn, leaf, roll)
+  now.caterpillar == Caterpillar { ..was.caterpillar, worn }
+    and now.smudged == (if changed is some(at) { was.smudged + [at] } else { was.smudged })
+    and not now.is_raised
+}
+
+// A claim can't call a function that edits its argument.
+fn smudged_copy(take worn: Strand, leaf: Pattern, roll: Roll) -> (Strand, Int?) {
+  changed = smudge(edit worn, leaf, roll)
+  (worn, changed)
+}
+
 // Returns the breeds that it's the first of.
 pub fn Garden.raise(edit self, id: Size) -> List<Breed> {
+  spec waiting = (old @young).first_where(it => it.caterpillar.id == id and not it.is_raised)
+  claim identical(self, Garden { ..old self, adults: @adults, young: @young, finds: @finds })
+
+  // It joins the adults just as it is, if and only if it's waiting in the nursery and can walk.
+  claim if waiting is some(one) and can_walk(one.caterpillar.worn) {
+    @adults == [one.caterpillar] + old @adults
+  } else {
+    identical(self, old self)
+  }
+
+  claim every egg, was in old @young { was.caterpillar.id == id or @young[egg] == was }
+
+  // The field guide keeps what it had, and gains this one for each breed that it's the first of.
+  claim @finds.size == (old @finds).size + result.size and @finds[..(old @finds).size] == old @finds
+  claim every i, breed in result {
+    find = @finds[(old @finds).size + i]
+    find.breed == breed and find.caterpillar == @adults[0]
+  }
+
+  claim every breed: Breed {
+    result.has(breed)
+      == (@adults != old @adults
+        and breed.fits(@adults[0].worn)
+        and not (old @finds).any(it => it.breed == breed))
+  }
+
   index = @young.find_where(it => it.caterpillar.id == id and not it.is_raised) else return []
   grown = @young[index].caterpillar
   if not can_walk(grown.worn) { return [] }
@@ -154,5 +229,14 @@ pub fn Garden.first_of(self, breed: Breed) -> Caterpillar? {
 pub fn Garden.can_release(self, id: Size) -> Bool { id >= wild_count and @seat_of(id) is none }
 
 pub fn Garden.release(edit self, id: Size) {
+  claim identical(self, Garden { ..old self, adults: @adults })
+
+  // It goes unless it's wild or one of the pair, and nobody else does.
+  claim if id < wild_count or id == @mother.parent.id or id == @father.parent.id {
+    @adults == old @adults
+  } else {
+    @adults == (old @adults).filter(it => it.id != id)
+  }
+
   if @can_release(id) { @adults.retain(it => it.id != id) }
 }
