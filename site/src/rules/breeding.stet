@@ -120,6 +120,13 @@ pub fn hatch(mother: Lineup, father: Lineup, brood: Int) -> List<Caterpillar> {
   claim looks_like(result[2].worn, father.outcome().0) and result[0].carried == result[2].worn
   claim looks_like(result[3].worn, father.outcome().1) and result[1].carried == result[3].worn
 
+  // Each new repeat is marked with this brood, and with the parent whose strands made it.
+  claim every egg, it in result {
+    lineup = if egg < 2 { mother } else { father }
+    made = if egg % 2 == 0 { lineup.outcome().0 } else { lineup.outcome().1 }
+    it.worn == mark_repeats(made, :slip(brood, lineup.parent.name))
+  }
+
   // Each child names the parents that its two strands came from.
   claim every egg, it in result {
     (first, second) = if egg < 2 { (mother, father) } else { (father, mother) }

@@ -18,6 +18,31 @@ test "near misses don't count" {
   expect breeds_of("z.LLL. w.LLL. s.LLB.") == [:spare_boots]
 }
 
+// Each row has a strand that only just counts as the breed, and one that only just doesn't.
+test "each breed begins where the field guide says" {
+  (breed, hit, miss) = each(
+    (Breed.spare_boots, "zL wL sLL", "zLB wLP s.L"),
+    (Breed.unicorn, "zLP wL sL", "zLB wLP sLP"),
+    (Breed.night_light, "zL wL sLP", "zLP wLP sLB"),
+    (Breed.paddler, "zL wLP sL", "zLP wLB sLP"),
+    (Breed.patchwork, "zL wLP sLP", "zLB wLB sLPP"),
+    (Breed.pilgrim, "zLP wLP sLP", "zLPP wLP sLB"),
+    (Breed.button, "zL wL sL", "z.L wL sL"),
+    (Breed.centipede, "zL wL sLLLLLLL", "zL. wLB sLLLLLLP"),
+    (Breed.long_train, "zL wL sL.............", "zL wL sL............"),
+    (Breed.stag, "zLPPP wL sL", "zLPPB wLPPP sLPPP"),
+    (Breed.galley, "zL wLPPP sL", "zLPPP wLPPB sLPPP"),
+    (Breed.chandelier, "zL wL sLPPP", "zLPPP wLPPP sLPPB"),
+  )
+  expect breeds_of(hit).has(breed) and not breeds_of(miss).has(breed)
+}
+
+test "more than enough still counts" {
+  expect breeds_of("zLLL wLLL sLLLL.......") == [:spare_boots, :centipede, :long_train]
+  expect breeds_of("zLPPPP wLPPPP sLPPPP")
+    == [:unicorn, :night_light, :paddler, :patchwork, :pilgrim, :stag, :galley, :chandelier]
+}
+
 // How unlike the breed's specimen a strand is.
 fn gap(strand: [Gene], goal: [Gene]) -> Int {
   if not can_walk(strand) { return 1000 }

@@ -29,6 +29,7 @@ spec fn comes_again(strand: [Gene], at: Int) -> Bool {
 
 // Writes `origin` into the history of each gene that the strand holds for a second time.
 pub fn mark_repeats(strand: Strand, origin: Origin) -> Strand {
+  // The later of two twins is marked, and no other gene is.
   claim every i in 0..strand.size {
     if comes_again(strand, i) {
       result[i].history == strand[i].history + [origin]
@@ -99,7 +100,30 @@ fn marked(take gene: Gene, ahead: [Gene], origin: Origin) -> Gene {
 // from. `source` is none if a later trade took that gene away.
 pub data Repeat { key at: Int, origin: Origin, source: Int? }
 
+// A repeat began at its latest copying. Its source is the gene with the same history before that.
+spec fn tells_truly(repeat: Repeat, strand: [Gene]) -> Bool {
+  gene = strand.get(repeat.at) else return false
+  if gene.history.last() != repeat.origin { return false }
+  if repeat.source is some(at) {
+    0 <= at < strand.size and is_source_of(strand[at], gene)
+  } else {
+    every other in strand { not is_source_of(other, gene) }
+  }
+}
+
+spec fn is_source_of(source: Gene, gene: Gene) -> Bool {
+  source.pattern == gene.pattern and source.history == gene.history[..gene.history.size - 1]
+}
+
 pub fn repeats(strand: [Gene]) -> List<Repeat> {
+  // Every copy is listed once, from head to tail.
+  claim every at, gene in strand { gene.history.is_empty() or result.any(it => it.at == at) }
+  claim every later in 0..result.size {
+    every earlier in 0..later { result[earlier].at < result[later].at }
+  }
+
+  claim every repeat in result { tells_truly(repeat, strand) }
+
   var found = List<Repeat>()
   for at, gene in strand {
     var original = copy gene
