@@ -1,5 +1,6 @@
-// A garden from late in a game, for page tests to start from.
+// Gardens from late in a game, for page tests to start from.
 import json
+import random
 import test_tabs { BrowserTab, open_tab }
 import ./rules/dice { loaded }
 import ./rules/garden { Garden, Seat }
@@ -33,8 +34,37 @@ pub fn late_game() -> Garden {
   garden
 }
 
-pub fn open_late_game() -> BrowserTab {
+// The mother's worn strand has 18 genes, which is the most that there can be. On the way there,
+// chance has made the trades and the smudges.
+pub fn overgrown(seed: u64) -> Garden {
+  var garden = Garden(), rng = random.new(seed)
+  while garden.lineup(:mother).parent.worn.size < 18 {
+    if garden.broods == 200 { panic("this line has stopped growing") }
+    garden.hatch()
+    for youngster in copy garden.young {
+      id = youngster.caterpillar.id
+      for _ in 0..rng.below(3) {
+        garden.feed(id, Pattern.all[rng.below(3)], loaded(rng.below(720)))
+      }
+
+      _ = garden.raise(id)
+    }
+
+    // The longest gets any mate, since an inbred line has nowhere left to slip.
+    longest = garden.adults.sorted_by(it => -Int(it.worn.size))
+    garden.choose(:father, longest[1 + rng.below(longest.size - 1)].id, rng.below(720))
+    garden.choose(:mother, longest[0].id, rng.below(720))
+  }
+
+  // A crowded branch would slow down every question that a test asks of the page.
+  for adult in copy garden.adults { garden.release(adult.id) }
+  garden
+}
+
+pub fn open_garden(garden: Garden) -> BrowserTab {
   tab = open_tab("/")
-  tab.store(:local, "garden", json.encode(late_game()))
+  tab.store(:local, "garden", json.encode(garden))
   tab
 }
+
+pub fn open_late_game() -> BrowserTab { open_garden(late_game()) }

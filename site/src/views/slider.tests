@@ -1,0 +1,102 @@
+// These measure the pair on the screen, as a player would see it.
+import test_tabs { BrowserTab, css }
+import ../gardens { late_game, open_garden, overgrown }
+import ../reading { all_fit, are_in_line, genes_drawn, middles }
+import ../rules/garden { Garden }
+
+with test_tabs
+
+const mother = "[aria-label=Mother]"
+
+// Nothing slides or ripples, so a strand is measured where it comes to rest.
+fn open_still(garden: Garden) -> BrowserTab {
+  tab = open_garden(garden)
+  tab.set_reduced_motion(true)
+  tab
+}
+
+fn pattern_and_shade(gene: Str) -> (Int, Int) {
+  for pattern, row in [
+    ["bare zigzag", "front legs", "horn bud", "horn"],
+    ["bare wave", "middle legs", "paddle bud", "paddle"],
+    ["bare spot", "hind legs", "lamp bud", "lamp"],
+  ] {
+    if row.find(gene) is some(shade) { return (pattern, shade) }
+  }
+
+  panic("{gene} isn't a gene")
+}
+
+// Expects that the genes beside each knot face a close match, and that the new strands are what a
+// cut at the tied knot makes. Returns how far the carried strand is seen to have slipped.
+fn read_lineup(tab: BrowserTab, name: Str, worn: [Text], carried: [Text]) -> Int {
+  (tops, bottoms) =
+    (middles(tab, "{mother} .worn .swatch"), middles(tab, "{mother} .carried .swatch"))
+  for knot in middles(tab, "{mother} .bead") {
+    (top, bottom) = (tops.count(it => it < knot), bottoms.count(it => it < knot))
+    expect are_in_line(knot, (tops[top - 1] + tops[top]) / 2.0)
+    var shades_off = 0
+    for (i, j) in [(top - 1, bottom - 1), (top, bottom)] {
+      (upper, lower) = (pattern_and_shade(worn[i]), pattern_and_shade(carried[j]))
+      expect are_in_line(tops[i], bottoms[j]) and upper.0 == lower.0
+      shades_off += (upper.1 - lower.1).abs()
+    }
+
+    expect shades_off <= 2
+  }
+
+  [tied] = middles(tab, "{mother} [aria-pressed=true] .bead") else panic("not just one is tied")
+  (top, bottom) = (tops.count(it => it < tied), bottoms.count(it => it < tied))
+  expect tab.name_of(css("{mother} .knot[aria-pressed=true]"))
+    == "Cross {name}'s strands after gene {top}"
+  expect genes_drawn(tab, "{mother} .gold .tile") == worn[..top] + carried[bottom..]
+  expect genes_drawn(tab, "{mother} .teal .tile") == carried[..bottom] + worn[top..]
+  expect all_fit(tab, "{mother} .slider", ":is(.segment, .tile)")
+  Int(top) - bottom
+}
+
+test "at every slip, each knot lies between matching genes, and the tied one makes the trade" {
+  set_time_limit(120s)
+  garden = if each(true, false) { late_game() } else { overgrown(1) }
+  lineup = garden.lineup(:mother)
+  name = lineup.parent.name
+  tab = open_still(garden)
+  (worn, carried) =
+    (genes_drawn(tab, "{mother} .worn .tile"), genes_drawn(tab, "{mother} .carried .tile"))
+
+  (left, right) = ("Slide {name}'s strand left", "Slide {name}'s strand right")
+  while tab.is_enabled(left) { tab.click(left) }
+  var slips = List<Int>(), knots = 0
+  loop {
+    slips.push(read_lineup(tab, name, worn, carried))
+    knots += tab.count(css("{mother} .knot"))
+    if tab.is_disabled(right) { break }
+    tab.click(right)
+  }
+
+  // The right arrow moves it to the right, and no place is left out.
+  expect slips.size >= 3 and every i in 1..slips.size { slips[i - 1] < slips[i] }
+  expect knots == lineup.places().size
+}
+
+test "a click on a knot ties that very one, whichever way the strands have slipped" {
+  tab = open_still(Garden())
+  (clicks, slip) = each((0, 1), (2, -1))
+  for _ in 0..clicks { tab.click("Slide Burdock's strand left") }
+  genes = genes_drawn(tab, "{mother} .worn .tile")
+  for i, place in middles(tab, "{mother} .bead") {
+    tab.click(css("{mother} .knot:nth-child({i + 1} of .knot)"))
+    expect are_in_line(middles(tab, "{mother} [aria-pressed=true] .bead")[0], place)
+    expect read_lineup(tab, "Burdock", genes, genes) == slip
+  }
+}
+
+test "a strand that's held follows the pointer" {
+  tab = open_still(Garden())
+  before = middles(tab, "{mother} .carried .swatch")[0]
+  grip = css("{mother} .carried")
+  tab.point_at(grip, 250.0, 20.0)
+  tab.pointer_down()
+  tab.point_at(grip, 180.0, 20.0)
+  expect are_in_line(middles(tab, "{mother} .carried .swatch")[0], before - 70.0)
+}
