@@ -1,5 +1,6 @@
+import json
 import test_tabs { css, open_tab }
-import ./gardens { open_late_game }
+import ./gardens { late_game, open_late_game }
 
 with test_tabs
 
@@ -40,6 +41,18 @@ test "two tabs tend the same garden" {
   expect first.is_visible("5 adults") and second.is_visible("5 adults")
 }
 
+test "a tab that has missed another's moves can't undo or repeat them" {
+  (first, second) = (open_tab("/"), open_tab("/"))
+  first.click("Hatch their brood")
+  second.click("Nursery")
+
+  // The second tab still shows the first brood, though the save has moved on to the third.
+  later = json.encode(late_game())
+  second.store(:local, "garden", later, is_heard: false)
+  second.click(each("Raise Pip", css("[aria-label='Young Pip'] [data-leaf=Thistle]")))
+  expect second.stored(:local, "garden") == later
+}
+
 test "a save whose strands cross where they don't match is refused" {
   tab = open_tab("/")
   tab.click("Hatch their brood")
@@ -61,5 +74,10 @@ test "every screen fits a phone" {
 
 test "random play never breaks the page" {
   set_time_limit(120s)
-  open_late_game().run_random_steps(150)
+  tab = open_late_game()
+  tab.run_random_steps(150)
+
+  // Whatever it has saved still opens.
+  tab.visit("/")
+  expect tab.count(css(".alert")) == 0 and tab.stored(:local, "garden.unread") is none
 }

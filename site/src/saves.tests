@@ -11,7 +11,6 @@ import ./rules/trade { Crossing }
 // These have a saved garden's fields and none of its rules, so that a test can write anything.
 data LooseLineup { parent: Caterpillar, crossing: Crossing? }
 data LooseYoungster { caterpillar: Caterpillar, smudged: List<Int>, is_raised: Bool }
-
 data LooseFind { breed: Breed, caterpillar: Caterpillar }
 
 data Save {

@@ -1,6 +1,8 @@
 import json
 import random
 import ./dice { loaded }
+import ./gene { Gene }
+import ./notation
 import ./repeats { is_same_gene }
 
 const pip = 3
@@ -10,6 +12,30 @@ fn first_brood() -> Garden {
   var garden = Garden()
   garden.hatch()
   garden
+}
+
+// A first brood in which Pip has these strands, in notation.stet's letters.
+pub fn with_young_pip(worn: Str, carried: Str) -> Garden {
+  var garden = first_brood()
+  was = garden.young[0].caterpillar
+  garden.young[0] = Youngster {
+    caterpillar: Caterpillar { ..was, worn: all_wild(worn), carried: all_wild(carried) },
+  }
+
+  garden
+}
+
+pub fn with_mother_pip(worn: Str, carried: Str) -> Garden {
+  var garden = with_young_pip(worn, carried)
+  _ = garden.raise(pip)
+  garden.choose(:mother, pip, 0)
+  garden
+}
+
+// In a garden, no two genes on a strand have the same past.
+fn all_wild(text: Str) -> Strand {
+  genes = notation.strand(text)
+  List.filled_by(genes.size, i => Gene { ..genes[i], history: [:wild(i)] })
 }
 
 fn names(garden: Garden) -> List<Text> { garden.adults.map(it => it.name) }

@@ -1,5 +1,7 @@
 import test_tabs { BrowserTab, css, open_tab }
+import ../gardens { open_garden }
 import ../reading { drawn }
+import ../rules/garden { with_young_pip }
 
 with test_tabs
 
@@ -108,4 +110,21 @@ test "a risky leaf takes the last pair about as often as it says" {
   }
 
   expect 34 <= losses <= 66
+}
+
+test "a leaf goes to the youngster whose button it is" {
+  tab = hatched()
+  tab.click(css("[aria-label='Young Quince'] [data-leaf=Glowwort]"))
+  expect tab.texts(css(".youngster .tone-special")) == ["1 lamp bud"]
+  expect tab.texts(css("[aria-label='Young Quince'] .tone-special")) == ["1 lamp bud"]
+}
+
+test "each leaf shows the odds for its own pattern" {
+  (genes, odds) = each(
+    ("zLBB w.LP sBLBBP", "1 in 3 risk, takes last pair, 1 in 4 risk"),
+    ("zLLB w.P sB", "safe, no effect, safe"),
+  )
+  tab = open_garden(with_young_pip(genes, "zL wL sL"))
+  tab.click("Nursery")
+  expect tab.texts(of_pip(".odds")).join(", ") == odds
 }

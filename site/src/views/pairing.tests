@@ -1,6 +1,7 @@
 import test_tabs { BrowserTab, css, open_tab }
-import ../gardens { open_late_game }
+import ../gardens { open_garden, open_late_game }
 import ../reading { drawn }
+import ../rules/garden { with_mother_pip }
 
 with test_tabs
 
@@ -91,4 +92,23 @@ test "a chosen parent's strands fall together by chance" {
   }
 
   expect ledgers.size == 3
+}
+
+test "the father's arrows and knots move his strands, and not hers" {
+  tab = open_tab("/")
+  tab.click("Cross Sorrel's strands after gene 3")
+  expect tab.texts(css(".gold .tone-spare")) == ["1 spare front pair", "1 spare middle pair"]
+  tab.click("Slide Sorrel's strand left")
+  expect tab.texts(css(".slip")) == ["Slipped by 1 gene", "Lined up straight"]
+}
+
+test "strands that match nowhere have no knot, and are shown passing on whole" {
+  tab = open_garden(with_mother_pip("zLP wPL sL", "z.. w.P sP"))
+  expect mother(tab, ".slip") == ["They can't cross, so there's no trade"]
+  expect tab.count(css("[aria-label=Mother] .knot")) == 0
+  expect tab.is_disabled("Slide Pip's strand left") and tab.is_disabled("Slide Pip's strand right")
+  expect drawn(tab, "[aria-label=Mother] .gold .tile")
+    == "front legs, horn, paddle, middle legs, hind legs"
+  expect drawn(tab, "[aria-label=Mother] .teal .tile")
+    == "bare zigzag, bare zigzag, bare wave, paddle, lamp"
 }

@@ -2,7 +2,7 @@
 import test_tabs { BrowserTab, css }
 import ../gardens { late_game, open_garden, overgrown }
 import ../reading { all_fit, are_in_line, genes_drawn, middles }
-import ../rules/garden { Garden }
+import ../rules/garden { Garden, with_mother_pip }
 
 with test_tabs
 
@@ -25,6 +25,12 @@ fn pattern_and_shade(gene: Str) -> (Int, Int) {
   }
 
   panic("{gene} isn't a gene")
+}
+
+// A ribbon starts just before its new strand's first gene, and ends just after the last.
+fn expect_ribbon(tab: BrowserTab, color: Str, first: F64, last: F64, spacing: F64) {
+  box = tab.bounding_box(css("{mother} .ribbon.{color}"))
+  expect first - spacing < box.x < first and last < box.x + box.width < last + spacing
 }
 
 // Expects that the genes beside each knot face a close match, and that the new strands are what a
@@ -51,13 +57,20 @@ fn read_lineup(tab: BrowserTab, name: Str, worn: [Text], carried: [Text]) -> Int
     == "Cross {name}'s strands after gene {top}"
   expect genes_drawn(tab, "{mother} .gold .tile") == worn[..top] + carried[bottom..]
   expect genes_drawn(tab, "{mother} .teal .tile") == carried[..bottom] + worn[top..]
+  expect_ribbon(tab, "gold", tops[0], bottoms[bottoms.size - 1], tops[1] - tops[0])
+  expect_ribbon(tab, "teal", bottoms[0], tops[tops.size - 1], tops[1] - tops[0])
   expect all_fit(tab, "{mother} .slider", ":is(.segment, .tile)")
   Int(top) - bottom
 }
 
 test "at every slip, each knot lies between matching genes, and the tied one makes the trade" {
   set_time_limit(120s)
-  garden = if each(true, false) { late_game() } else { overgrown(1) }
+  garden = match each(0..3) {
+    0 => late_game()
+    1 => overgrown(1)
+    else => with_mother_pip("zLB wL sLP", "z.LLBPLB. wLL sLB")  // This one slips to the left.
+  }
+
   lineup = garden.lineup(:mother)
   name = lineup.parent.name
   tab = open_still(garden)
