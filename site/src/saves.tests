@@ -65,6 +65,11 @@ fn reborn(like: Caterpillar, id: Size, brood: Int) -> Caterpillar {
   Caterpillar { ..like, id, name: name_for(id), birth }
 }
 
+test "a youngster, and one in the field guide, are held to the same" {
+  expect is_refused((edit it) => it.young[1].caterpillar.name = "Pip")
+  expect is_refused((edit it) => it.finds[0].caterpillar.name = "Mallow")
+}
+
 test "the pair must be two different adults" {
   expect is_refused((edit it) => it.father = it.mother)
   expect is_refused((edit it) => _ = it.adults.remove(1))

@@ -110,7 +110,11 @@ pub fn Garden.choose(edit self, seat: Seat, id: Size, roll: Size) {
   }
 
   // The partner's strands stay as the player left them.
-  claim [old @mother, old @father].has(if seat == :mother { @father } else { @mother })
+  claim if seat == :mother {
+    @father == if old @father.parent.id == id { old @mother } else { old @father }
+  } else {
+    @mother == if old @mother.parent.id == id { old @father } else { old @mother }
+  }
 
   if @seat_of(id) is some(taken) {
     if taken != seat { (@mother, @father) = (@father, @mother) }

@@ -29,8 +29,8 @@ pub spec fn neighbors_match(top: [Gene], bottom: [Gene], at: Crossing) -> Bool {
 pub fn can_cross(top: [Gene], bottom: [Gene], at: Crossing) -> Bool {
   claim result
     == (neighbors_match(top, bottom, at)
-      and at.top + bottom.size - at.bottom <= max_genes
-      and at.bottom + top.size - at.top <= max_genes)
+      and at.top + bottom.size - at.bottom <= 18
+      and at.bottom + top.size - at.top <= 18)
 
   if not (0 < at.top < top.size and 0 < at.bottom < bottom.size) { return false }
   if max(bottom.size + at.slip(), top.size - at.slip()) > max_genes { return false }
