@@ -18,6 +18,4 @@ pub fn throw() -> Roll {
 pub proof fn sides_divide_evenly(choices: Int) {
   require 1 <= choices <= max_genes
   claim sides % choices == 0
-
-  prove sides % choices == 0 by { cases choices }
 }

@@ -15,7 +15,7 @@ fn is_target(gene: Gene, leaf: Pattern) -> Bool {
 }
 
 // The rule for smudging, in words of its own, so that it shares no mistake with the code.
-pub spec fn is_smudge_of(after: Gene, before: Gene) -> Bool {
+spec fn is_smudge_of(after: Gene, before: Gene) -> Bool {
   after == Gene { ..before, form: after.form }
     and (before.form, after.form) is (:legs, :bud) | (:bud, :part)
 }

@@ -7,6 +7,7 @@ import ./caterpillar { Caterpillar, brood_size, egg_of, wild_caterpillar, wild_c
 import ./dice { Roll }
 import ./feeding { smudge }
 import ./gene { Pattern, Strand }
+import ./repeats { smudging_keeps_traces }
 import ./trade { Crossing }
 
 // How many leaves a youngster can eat.
@@ -69,7 +70,7 @@ pub type Garden {
       if adult.id == it.caterpillar.id { it.is_raised and adult == it.caterpillar }
     }
   }
-  // Nobody comes from a brood that's yet to hatch, so a new brood's ids and names are new.
+  // Nobody and no repeat comes from a brood that's yet to hatch, so a new brood's ids are new.
   claim every adult in @adults { adult.has_hatched_by(@broods) }
   claim every it in @young { it.caterpillar.has_hatched_by(@broods) }
   claim every find in @finds { find.caterpillar.has_hatched_by(@broods) }
@@ -163,7 +164,9 @@ pub fn Garden.feed(edit self, id: Size, leaf: Pattern, roll: Roll) {
 
   index = @young.find_where(it => it.caterpillar.id == id and it.is_hungry()) else return
   edit youngster = @young[index]
+  spec before = youngster.caterpillar.worn
   if smudge(edit youngster.caterpillar.worn, leaf, roll) is some(at) { youngster.smudged.push(at) }
+  proof smudging_keeps_traces(before, youngster.caterpillar.worn, @broods)
 }
 
 // The meal changes the worn strand as `smudge` says, and nothing else about the caterpillar.
@@ -215,7 +218,6 @@ pub fn Garden.raise(edit self, id: Size) -> List<Breed> {
   @young[index].is_raised = true
 
   firsts = Breed.all.filter(breed => breed.fits(grown.worn) and @first_of(breed) is none)
-  prove Breed.all.all_distinct(it => it)
   prove firsts.all_distinct(it => it)
   prove every breed in firsts {
     every find in @finds { find.breed != breed }

@@ -63,32 +63,19 @@ pub proof fn marking_traces(
   require brood >= 1 and is_traced(head, brood - 1) and is_traced(tail, brood - 1)
   claim is_traced(mark_repeats(made, :slip(brood, parent)), brood)
 
-  spec new = Origin.slip(brood, parent)
-  spec marks = mark_repeats(made, new)
-  prove every i in 0..made.size {
-    every origin in made[i].history { has_begun_by(origin, brood - 1) }
-  }
-
+  // Neither strand had twins, so any two come from opposite sides of the cut.
   prove every i in 0..made.size {
     every j in 0..i {
       if are_twins(made[j], made[i]) { j < kept <= i }
     }
   }
+}
 
-  prove every i in 0..made.size { comes_again(made, i) == marks[i].history.has(new) }
-  prove every i in 0..made.size {
-    every j in 0..i {
-      if are_twins(marks[j], marks[i]) { are_twins(made[j], made[i]) }
-    }
-  }
-
-  prove every i in 0..made.size {
-    every j in 0..i { not are_twins(marks[j], marks[i]) }
-  }
-
-  prove every i in 0..made.size {
-    every origin in marks[i].history { has_begun_by(origin, brood) }
-  }
+// Where a gene began doesn't depend on what it grows.
+pub proof fn smudging_keeps_traces(before: [Gene], after: [Gene], broods: Int) {
+  require is_traced(before, broods) and after.size == before.size
+  require every i in 0..after.size { are_twins(after[i], before[i]) }
+  claim is_traced(after, broods)
 }
 
 fn marked(take gene: Gene, ahead: [Gene], origin: Origin) -> Gene {
