@@ -53,6 +53,22 @@ test "a tab that has missed another's moves can't undo or repeat them" {
   expect second.stored(:local, "garden") == later
 }
 
+test "agreeing to leave one youngster behind doesn't lose another that's been fed since" {
+  (first, second) = (open_tab("/"), open_tab("/"))
+  first.click("Hatch their brood")
+  first.click(css("[aria-label='Young Pip'] [data-leaf=Thistle]"))
+  first.click("The pair")
+  first.click("Hatch their brood")
+  expect first.has_text(css("dialog"), "Leave Pip behind?")
+
+  second.click("Hatch their brood")
+  second.click("Hatch anyway")
+  second.click(css("[aria-label='Young Bobbin'] [data-leaf=Thistle]"))
+
+  first.click("Hatch anyway")
+  expect second.texts(css(".youngster h2")) == ["Bobbin", "Fig", "Juniper", "Nib"]
+}
+
 test "a save whose strands cross where they don't match is refused" {
   tab = open_tab("/")
   tab.click("Hatch their brood")
