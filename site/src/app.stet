@@ -12,6 +12,10 @@ import ./views/night_trail { NightTrail }
 import ./views/nursery { Nursery }
 import ./views/pairing { Pairing }
 
+// Every move and every question goes through the check that the garden is the one the player saw.
+claim never uses Storage.set except [game.play]
+claim never uses dialog.confirm except [game.confirm]
+
 view Page() {
   var shows_help = false
 
@@ -70,7 +74,7 @@ action start_over() {
   skip if running
 
   detail = "This lets go of every caterpillar that you've bred, and empties your field guide."
-  if await dialog.confirm(
+  if await game.confirm(
     "Start a new garden?",
     detail: detail,
     accept: "Start over",

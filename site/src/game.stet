@@ -1,5 +1,6 @@
 // The player's garden, which is saved after each move. Chance enters the game only here.
 import storage
+import widgets/dialog
 import widgets/toasts
 import ./rules/dice
 import ./rules/garden { Garden, Seat }
@@ -10,26 +11,66 @@ live saved = storage.slot("garden", Garden())
 pub live garden = @saved.value
 pub live is_unreadable = @saved.is_unreadable
 
-pub fn choose(seat: Seat, id: Size) {
-  roll = dice.throw().number
-  @saved.change(it => it.choose(seat, id, roll))
+// Makes a move on the garden that the player sees, and returns the move's result. If another tab
+// has saved a newer one, this shows that instead, and returns none.
+pub fn play<R: Owned>(make_move: pure fn(edit Garden) -> R) -> R? {
+  seen = @garden
+  outcome = @saved.change(it => if it == seen { some(make_move(edit it)) } else { none })
+  if outcome is none { say_it_changed() }
+  outcome
 }
 
-pub fn cross_at(seat: Seat, at: Crossing) { @saved.change(it => it.cross_at(seat, at)) }
+// Asks before a move. A yes counts only if the garden is still the one that was asked about.
+pub fn confirm(
+  title: Str,
+  detail: Str = "",
+  accept: Str? = none,
+  decline: Str? = none,
+  is_destructive: Bool = false,
+) -> Bool {
+  asked_about = copy @garden
+  is_agreed = await dialog.confirm(
+    title,
+    detail: detail,
+    accept: accept,
+    decline: decline,
+    is_destructive: is_destructive,
+  )
 
-pub fn hatch() { @saved.change(it => it.hatch()) }
+  if is_agreed and @garden != asked_about {
+    say_it_changed()
+    return false
+  }
+
+  is_agreed
+}
+
+fn say_it_changed() {
+  toasts.show("The garden has changed in another tab, so that move wasn't made.")
+}
+
+pub fn choose(seat: Seat, id: Size) {
+  roll = dice.throw().number
+  _ = play((edit it) => it.choose(seat, id, roll))
+}
+
+pub fn cross_at(seat: Seat, at: Crossing) { _ = play((edit it) => it.cross_at(seat, at)) }
+
+// Returns false if the brood didn't hatch.
+pub fn hatch() -> Bool { play((edit it) => it.hatch()) is not none }
 
 pub fn feed(id: Size, leaf: Pattern) {
   roll = dice.throw()
-  @saved.change(it => it.feed(id, leaf, roll))
+  _ = play((edit it) => it.feed(id, leaf, roll))
 }
 
 pub fn raise(id: Size) {
-  for breed in @saved.change(it => it.raise(id)) {
+  firsts = play((edit it) => it.raise(id)) else return
+  for breed in firsts {
     toasts.show("New in your field guide: {breed.title}", kind: :success)
   }
 }
 
-pub fn release(id: Size) { @saved.change(it => it.release(id)) }
+pub fn release(id: Size) { _ = play((edit it) => it.release(id)) }
 
-pub fn start_over() { @saved.set(Garden()) }
+pub fn start_over() { _ = play((edit it) => it = Garden()) }

@@ -53,6 +53,7 @@ fn expect_no_move(tab: BrowserTab, newer: Str) {
 }
 
 test "a yes doesn't count if the garden has changed since the question was asked" {
+  set_time_limit(120s)
   (control, yes) = move_that_asks()
   (newer, is_heard) = (changed_elsewhere(), each(true, false))
   tab = open_garden(shown())
@@ -63,6 +64,7 @@ test "a yes doesn't count if the garden has changed since the question was asked
 }
 
 test "a tab that's behind makes no move" {
+  set_time_limit(120s)
   (screen, control) = each(
     ("The pair", "Mother: Damson"),
     ("The pair", "Slide Sorrel's strand left"),

@@ -1,6 +1,5 @@
 // The adults, from which the player chooses a pair.
 import icons { Icon }
-import widgets/dialog
 import ../game
 import ../rules/caterpillar { Caterpillar }
 import ../rules/garden { Seat }
@@ -76,7 +75,7 @@ pub view DiagramButton(subject: Caterpillar) {
 action let_go(adult: Caterpillar) {
   skip if running
 
-  if await dialog.confirm(
+  if await game.confirm(
     "Let {adult.name} go?",
     detail: "You won't be able to breed from it again.",
     accept: "Let go",

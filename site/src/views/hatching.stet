@@ -1,5 +1,4 @@
 // The step from the pair to the nursery.
-import widgets/dialog
 import ../game
 import ../rules/anatomy { can_walk }
 import ../screens
@@ -12,15 +11,14 @@ pub action hatch() {
   )
   names = at_stake.map(it => it.caterpillar.name).join(" and ")
   if at_stake.is_empty() or await may_leave(names) {
-    game.hatch()
-    crack_eggs()
+    if game.hatch() { crack_eggs() }
   }
 
   screens.go_to(:nursery)
 }
 
 fn may_leave(names: Str) -> Bool {
-  await dialog.confirm(
+  await game.confirm(
     "Leave {names} behind?",
     detail: "A new brood takes over the nursery, and any that you've fed but haven't raised will wander off.",
     accept: "Hatch anyway",
