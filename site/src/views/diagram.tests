@@ -29,6 +29,16 @@ test "the short sibling's repeats have lost their source" {
   expect tab.count(css("[data-strand=worn] .parted")) == 2
 }
 
+test "one that's been raised and let go still has its own diagram in the nursery" {
+  tab = open_tab("/")
+  tab.click("Hatch their brood")
+  tab.click("Raise Pip")
+  tab.click("Let Pip go")
+  tab.click("Let go")
+  tab.click("Pip's strand diagram")
+  expect tab.texts(css(".diagram h2")) == ["Pip's worn strand", "Pip's carried strand"]
+}
+
 test "repeats from two generations have their own rows, the newest on top" {
   tab = open_tab("/")
   tab.click("Hatch their brood")
