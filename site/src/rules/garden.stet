@@ -97,6 +97,16 @@ pub fn Garden.lineup(self, seat: Seat) -> read Lineup {
 
 pub fn Garden.adult(self, id: Size) -> Caterpillar? { @adults.first_where(it => it.id == id) }
 
+// Lists those in the nursery, and then those on the branch.
+pub fn Garden.everyone(self) -> List<Caterpillar> {
+  // Each of them is listed, and its id leads to no other.
+  claim every it in @young { result.has(it.caterpillar) }
+  claim every adult in @adults { result.has(adult) }
+  claim result.all_distinct(it => it.id)
+
+  @young.filter(it => not it.is_raised).map(it => it.caterpillar) + @adults
+}
+
 pub fn Garden.seat_of(self, id: Size) -> Seat? {
   Seat.all.first_where(seat => @lineup(seat).parent.id == id)
 }

@@ -10,8 +10,7 @@ import ./portrait { Features }
 import ./repeat_tree { RepeatTree }
 
 pub view Diagram() {
-  everyone =
-    game.garden.young.filter(it => not it.is_raised).map(it => it.caterpillar) + game.garden.adults
+  everyone = game.garden.everyone()
   subject = everyone.first_where(it => it.id == screens.subject) else everyone.first() else return
 
   <div class="lead">
