@@ -104,7 +104,7 @@ pub fn Garden.everyone(self) -> List<Caterpillar> {
   claim every adult in @adults { result.has(adult) }
   claim result.all_distinct(it => it.id)
 
-  @young.filter(it => not it.is_raised).map(it => it.caterpillar) + @adults
+  @young.map(it => it.caterpillar).filter(it => not @adults.has(it)) + @adults
 }
 
 pub fn Garden.seat_of(self, id: Size) -> Seat? {
