@@ -113,3 +113,17 @@ test "a strand that's held follows the pointer" {
   tab.point_at(grip, 180.0, 20.0)
   expect are_in_line(middles(tab, "{mother} .carried .swatch")[0], before - 70.0)
 }
+
+test "a strand that's let go between two matches catches at the nearer, however far apart they are" {
+  // These strands match when they're straight, and when they've slipped by two.
+  tab = open_still(with_mother_pip("zL w.L. sL", "zL wL sL"))
+  (genes, caught) = each((0.9, "Lined up straight"), (1.4, "Slipped by 2 genes"))
+  expect tab.texts(css("{mother} .slip")) == ["Lined up straight"]
+  tops = middles(tab, "{mother} .worn .swatch")
+  grip = css("{mother} .carried")
+  tab.point_at(grip, 100.0, 20.0)
+  tab.pointer_down()
+  tab.point_at(grip, 100.0 + genes * (tops[1] - tops[0]), 20.0)
+  tab.pointer_up()
+  expect tab.texts(css("{mother} .slip")) == [caught]
+}
