@@ -1,5 +1,6 @@
 // Lining up a parent's strands, and hatching the young of two parents.
 import json { Json }
+import ./anatomy { pitch }
 import ./caterpillar { Birth, Caterpillar, brood_size, egg_of, name_for, wild_count }
 import ./gene { Gene, Strand }
 import ./repeats { is_traced, mark_repeats, marking_traces }
@@ -40,16 +41,18 @@ pub fn Lineup.cross_at(edit self, at: Crossing) {
   if can_cross(@parent.worn, @parent.carried, at) { @crossing = at }
 }
 
-// Returns where the strands would catch if the carried one were let go at `slip`. Among equals, the
-// knot moves as little as it can.
-pub fn Lineup.nearest(self, slip: Int) -> Crossing? {
+// Returns where the strands would catch if the carried one were let go at `offset`, in the
+// drawing's units. Among equals, the knot moves as little as it can.
+pub fn Lineup.nearest(self, offset: Int) -> Crossing? {
   claim (result is none) == (@crossing is none)
   claim if result is some(caught) {
-    @places().has(caught)
-      and every at in @places() { (caught.slip() - slip).abs() <= (at.slip() - slip).abs() }
+    @places().has(caught) and every at in @places() {
+      (caught.slip() * pitch - offset).abs() <= (at.slip() * pitch - offset).abs()
+    }
   }
 
   now = try @crossing
+  slip = (offset + pitch / 2).floor_div(pitch)
   @places().min_by(at => ((at.slip() - slip).abs(), distance(at, now)))
 }
 

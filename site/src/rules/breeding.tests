@@ -29,7 +29,7 @@ test "strands refuse a place where they don't match" {
 }
 
 test "a strand that's pulled too far catches at the nearest match" {
-  expect lined_up(0, 5, 5).nearest(4) == Crossing { top: 5, bottom: 4 }
+  expect lined_up(0, 5, 5).nearest(4 * pitch) == Crossing { top: 5, bottom: 4 }
   expect lined_up(0, 5, 4).next(1) is none
   expect lined_up(0, 5, 4).next(-1) == Crossing { top: 5, bottom: 5 }
 }

@@ -29,9 +29,9 @@ pub view StrandSlider(lineup: Lineup, on.cross: Crossing) {
 
   fn let_go() {
     if @drag is none { return }
-    slip = (@offset / F64(pitch)).round().to_int() else lineup.slip()
+    let_go_at = @offset.round().to_int() else lineup.slip() * pitch
     @drag = none
-    if lineup.nearest(slip) is some(at) { on.cross(at) }
+    if lineup.nearest(let_go_at) is some(at) { on.cross(at) }
   }
 
   <svg
