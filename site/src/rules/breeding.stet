@@ -52,8 +52,7 @@ pub fn Lineup.nearest(self, offset: Int) -> Crossing? {
   }
 
   now = try @crossing
-  slip = (offset + pitch / 2).floor_div(pitch)
-  @places().min_by(at => ((at.slip() - slip).abs(), distance(at, now)))
+  @places().min_by(at => ((at.slip() * pitch - offset).abs(), distance(at, now)))
 }
 
 // Returns the next place that they catch, toward the tail if `direction` is 1, or the head if
