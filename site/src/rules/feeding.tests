@@ -27,3 +27,9 @@ test "the stated odds are the real ones" {
   outcomes = List.filled_by(30, roll => after_eating("zL wL s.BLBP", :spot, roll))
   expect outcomes.count(it => not can_walk(strand(it))) == 10
 }
+
+test "a safe leaf is as likely to pick one gene as another" {
+  expect outlook(strand("zL.LPB"), :zigzag) == :safe
+  outcomes = List.filled_by(30, roll => after_eating("zL.LPB", :zigzag, roll))
+  expect ["zB.LPB", "zL.BPB", "zL.LPP"].map(one => outcomes.count(it => it == one)) == [10, 10, 10]
+}
