@@ -5,13 +5,13 @@ import ../rules/garden { with_young_pip }
 
 with test_tabs
 
-fn hatched() -> BrowserTab {
+pub fn hatched() -> BrowserTab {
   tab = open_tab("/")
   tab.click("Hatch their brood")
   tab
 }
 
-fn of_pip(selector: Str) -> Text { css("[aria-label='Young Pip'] {selector}") }
+pub fn of_pip(selector: Str) -> Text { css("[aria-label='Young Pip'] {selector}") }
 
 test "the nursery says when it's empty" {
   tab = open_tab("/")
