@@ -27,3 +27,61 @@ test "a double click, a double tap or two quick presses of Enter make one meal" 
   tab.click(thistle)
   expect tab.has_text(of_pip(".news"), "It has room for 1 leaf.")
 }
+
+type Means = mouse | finger | enter | space
+
+// Presses a control, holds it down for a while, and lets go.
+fn press(tab: BrowserTab, control: Str, means: Means, held: Duration = 0ms) {
+  match means {
+    :mouse => {
+      tab.hover(control)
+      tab.pointer_down()
+      wait(held)
+      tab.pointer_up()
+    }
+    :finger => {
+      tab.finger_down(control, 20.0, 20.0)
+      wait(held)
+      tab.finger_up()
+    }
+    :enter | :space => {
+      tab.focus(control)
+      tab.key_down(means.name)
+      wait(held)
+      tab.key_repeat(means.name)
+      tab.key_up(means.name)
+    }
+  }
+}
+
+test "a leaf that's pressed within half a second of a meal does nothing, then or later" {
+  set_time_limit(120s)
+  (means, leaf) = (each(Means.all), of_pip("[data-leaf={each("Thistle", "Cress")}]"))
+  (pause, held) = each((0ms, 0ms), (450ms, 0ms), (450ms, 200ms))
+  tab = hatched()
+  press(tab, of_pip("[data-leaf=Thistle]"), means)
+  after_one_meal = tab.stored(:local, "garden")
+  wait(pause)
+  press(tab, leaf, means, held: held)
+  wait(1s)
+  expect tab.stored(:local, "garden") == after_one_meal
+
+  press(tab, leaf, means)
+  expect tab.stored(:local, "garden") != after_one_meal
+}
+
+test "each meal is chewed for half a second, whatever is pressed or shown meanwhile" {
+  tab = hatched()
+  thistle = of_pip("[data-leaf=Thistle]")
+  var meals = List<Int>()
+  for step in 0..5 {
+    before = tab.stored(:local, "garden")
+    press(tab, thistle, :mouse)
+    if tab.stored(:local, "garden") != before { meals.push(step) }
+    tab.click("The pair")
+    tab.click("Nursery")
+    wait(260ms)
+  }
+
+  expect meals == [0, 2, 4]
+}
