@@ -3,6 +3,7 @@ import widgets/tabs
 import widgets/toasts
 import widgets/tooltips
 import ./game
+import ./rules/garden
 import ./screens { Screen }
 import ./views/branch { Branch }
 import ./views/diagram { Diagram }
@@ -15,6 +16,9 @@ import ./views/pairing { Pairing }
 // Every move and every question goes through the check that the garden is the one the player saw.
 claim never uses Storage.set except [game.play]
 claim never uses dialog.confirm except [game.confirm]
+
+// No control can feed a youngster without the check that it has finished chewing.
+claim before garden.Garden.feed(_, id) { game.is_chewing(id) returned false }
 
 view Page() {
   var shows_help = false

@@ -1,7 +1,7 @@
 // A youngster chews for half a second after each meal, and takes no leaf meanwhile.
 import test_tabs { BrowserTab, css, wait }
 import ./reading { genes_drawn }
-import ./views/nursery { hatched, of_pip }
+import ./views/nursery { feed_pip, hatched, of_pip }
 
 with test_tabs
 
@@ -55,7 +55,7 @@ fn press(tab: BrowserTab, control: Str, means: Means, held: Duration = 0ms) {
 }
 
 test "a leaf that's pressed within half a second of a meal does nothing, then or later" {
-  set_time_limit(120s)
+  set_time_limit(4m)
   (means, leaf) = (each(Means.all), of_pip("[data-leaf={each("Thistle", "Cress")}]"))
   (pause, held) = each((0ms, 0ms), (450ms, 0ms), (450ms, 200ms))
   tab = hatched()
@@ -84,4 +84,53 @@ test "each meal is chewed for half a second, whatever is pressed or shown meanwh
   }
 
   expect meals == [0, 2, 4]
+}
+
+test "while one chews, its siblings can eat and it can be raised" {
+  tab = hatched()
+  tab.click(of_pip("[data-leaf=Thistle]"))
+  press(tab, of_pip("[data-leaf=Cress]"), :mouse)
+  tab.click(css("[aria-label='Young Quince'] [data-leaf=Glowwort]"))
+  tab.click("Raise Pip")
+  expect tab.texts(css(".chewing h2")) == ["Quince"]
+  wait(1s)
+  expect tab.texts(css(".adult[aria-label=Pip] li")) == ["8 segments", "1 horn bud"]
+  expect tab.texts(css("[aria-label='Young Quince'] li")) == ["8 segments", "1 lamp bud"]
+  expect tab.has_text(css("[aria-label='Young Quince'] .news"), "It has room for 2 leaves.")
+}
+
+test "the card says that it's chewing, with the result and the new odds, and no leaf moves after" {
+  tab = hatched()
+  tab.resize(each(1280, 390), 800)
+  tab.click(of_pip("[data-leaf=Thistle]"))
+  expect tab.texts(of_pip(".munch")) == ["Chewing…"] and tab.count(css(".munch")) == 1
+  expect tab.has_text(of_pip(".news"), "smudged into a horn bud")
+  expect_one_thistle_eaten(tab)
+  leaves = tab.bounding_boxes(of_pip(".leaf"))
+  wait(500ms)
+  expect tab.count(css(".munch")) == 0 and tab.bounding_boxes(of_pip(".leaf")) == leaves
+}
+
+test "the focus stays on a leaf through every meal, even the last" {
+  tab = hatched()
+  thistle = of_pip("[data-leaf=Thistle]")
+  tab.focus(thistle)
+  for _ in 0..3 {
+    tab.press("enter")
+    expect tab.is_visible("Chewing…") and tab.is_focused(thistle)
+    wait(500ms)
+    expect tab.is_focused(thistle)
+  }
+
+  // It's full, so there's nothing more to chew.
+  tab.press("enter")
+  expect tab.is_disabled(thistle) and not tab.is_visible("Chewing…")
+}
+
+test "a new garden's Pip isn't chewing the old one's meal" {
+  tab = hatched()
+  tab.click(of_pip("[data-leaf=Thistle]"))
+  for control in ["New garden", "Start over", "Hatch their brood"] { tab.click(control) }
+  feed_pip(tab, "Thistle")
+  expect_one_thistle_eaten(tab)
 }

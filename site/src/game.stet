@@ -7,6 +7,8 @@ import ./rules/garden { Garden, Seat }
 import ./rules/gene { Pattern }
 import ./rules/trade { Crossing }
 
+const chewing_time = 500ms
+
 live saved = storage.slot("garden", Garden())
 pub live garden = @saved.value
 pub live is_unreadable = @saved.is_unreadable
@@ -60,8 +62,20 @@ pub fn cross_at(seat: Seat, at: Crossing) { _ = play((edit it) => it.cross_at(se
 pub fn hatch() -> Bool { play((edit it) => it.hatch()) is not none }
 
 pub fn feed(id: Size, leaf: Pattern) {
+  if is_chewing(id) { return }
   roll = dice.throw()
-  _ = play((edit it) => it.feed(id, leaf, roll))
+  if play((edit it) => it.feed(id, leaf, roll)) is not none { chew(id) }
+}
+
+// A youngster takes no leaf for a moment after a meal, so that the player can read the new odds.
+pub fn is_chewing(id: Size) -> Bool { chew.running_for(id) }
+
+action chew(id: Size) {
+  restart if running for id
+
+  // A crowded page can be slow to show the meal, and that mustn't use up the time.
+  await next_draw()
+  await sleep(chewing_time)
 }
 
 pub fn raise(id: Size) {
@@ -73,4 +87,7 @@ pub fn raise(id: Size) {
 
 pub fn release(id: Size) { _ = play((edit it) => it.release(id)) }
 
-pub fn start_over() { _ = play((edit it) => it = Garden()) }
+pub fn start_over() {
+  // The new garden hands out the same ids again.
+  if play((edit it) => it = Garden()) is not none { chew.stop() }
+}

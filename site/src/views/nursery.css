@@ -1,4 +1,4 @@
-.youngster { display: flex; flex-direction: column; gap: 4px; padding: 12px 14px }
+.youngster { position: relative; display: flex; flex-direction: column; gap: 4px; padding: 12px 14px }
 header { display: flex; align-items: center; gap: 2px 10px }
 h2 { font-size: 1.3rem }
 .news { font-size: 0.85rem; color: var(--muted-foreground) }
@@ -21,9 +21,27 @@ footer { display: flex; align-items: center; gap: 6px; min-height: 3.7rem }
 .leaf small { font-size: 0.75rem; color: inherit }
 .leaf.risky { background: #f3ecd6; color: #54482a }
 .leaf.risky .odds { color: #9c2b14 }
-.leaf:disabled { filter: grayscale(1) }
+.leaf.spent { filter: grayscale(1) }
 .raise { align-self: stretch; height: auto; background: var(--primary); color: white }
-.leaf:enabled:hover, .raise:enabled:hover { filter: brightness(0.94) }
+.leaf[aria-disabled="false"]:hover, .raise:enabled:hover { filter: brightness(0.94) }
+
+/* Chewing moves no button, and leaves the new odds easy to read. */
+.chewing { --ripple: 0.125s }
+.chewing .leaf:not(.spent) { opacity: 1; filter: saturate(0.4) }
+
+.munch {
+  position: absolute;
+  top: -0.7rem;
+  left: 50%;
+  translate: -50%;
+  padding: 1px 10px;
+  border-radius: 1rem;
+  font-size: 0.8rem;
+  font-weight: 600;
+  background: #2c4f14;
+  color: white;
+  pointer-events: none;
+}
 
 /* An egg rocks and bursts, and the youngster springs out of it. */
 .hatching { position: relative; margin-block: auto }

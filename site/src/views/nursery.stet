@@ -30,8 +30,15 @@ pub view Nursery() {
 
 view Cot(youngster: Youngster) {
   live child = youngster.caterpillar
+  live is_chewing = game.is_chewing(@child.id) and not youngster.is_raised
 
-  <article class="youngster paper" aria-label="Young {@child.name}" tabindex="-1">
+  <article
+    class="youngster paper"
+    class.chewing={@is_chewing}
+    aria-label="Young {@child.name}"
+    tabindex="-1"
+  >
+    if @is_chewing { <span class="munch">"Chewing…"</span> }
     <header>
       <h2>{@child.name}</h2>
       <Features strand={@child.worn}/>
@@ -82,14 +89,32 @@ fn news(youngster: Youngster) -> Text {
 }
 
 view LeafButton(youngster: Youngster, leaf: Pattern) {
+  var has_focus = false
+  var began_too_soon = false
+  live id = youngster.caterpillar.id
   live chance = outlook(youngster.caterpillar.worn, leaf)
+  live is_spent = not youngster.is_hungry() or @chance == :no_effect
+
+  // A press that began during the chewing doesn't count, even if it's let go afterward. Nor does
+  // the second half of a double click, which a player's settings may allow to come later still.
+  fn finish_press(event: PointerEvent) {
+    if not (@is_spent or @began_too_soon or event.click_count == 2) { game.feed(@id, leaf) }
+    @began_too_soon = false
+  }
 
   <button
     class="leaf"
     class.risky={@chance is :risky(_)}
+    class.spent={@is_spent}
     data-leaf={leaf_name(leaf)}
-    disabled={not youngster.is_hungry() or @chance == :no_effect}
-    on.click={game.feed(youngster.caterpillar.id, leaf)}
+    aria-disabled={@is_spent or game.is_chewing(@id)}
+    // Disabling a button would take the focus from it.
+    disabled={@is_spent and not @has_focus}
+    on.focus={@has_focus = true}
+    on.blur={@has_focus = false}
+    on.pointerdown={@began_too_soon = game.is_chewing(@id)}
+    on.keydown={if not event.repeat { @began_too_soon = game.is_chewing(@id) }}
+    on.click={finish_press(event)}
   >
     <span><Icon name={icons.leaf}/>{leaf_name(leaf)}</span>
     <small>"for {leaf.part}s"</small>

@@ -1,4 +1,4 @@
-import test_tabs { BrowserTab, css, open_tab }
+import test_tabs { BrowserTab, css, open_tab, wait }
 import ../gardens { open_garden }
 import ../reading { drawn }
 import ../rules/garden { with_young_pip }
@@ -12,6 +12,11 @@ pub fn hatched() -> BrowserTab {
 }
 
 pub fn of_pip(selector: Str) -> Text { css("[aria-label='Young Pip'] {selector}") }
+
+pub fn feed_pip(tab: BrowserTab, leaf: Str) {
+  tab.click(of_pip("[data-leaf={leaf}]"))
+  wait(500ms)
+}
 
 test "the nursery says when it's empty" {
   tab = open_tab("/")
@@ -59,7 +64,8 @@ test "one that's born short of legs, or loses them, can't be raised" {
 
 test "three leaves fill it up" {
   tab = hatched()
-  for _ in 0..3 { tab.click(of_pip("[data-leaf=Thistle]")) }
+  for _ in 0..3 { feed_pip(tab, "Thistle") }
+  tab.focus("Back to the pair")
   expect tab.count(of_pip(".leaf[disabled]")) == 3
 }
 
@@ -88,8 +94,8 @@ test "hatching again asks first, if it would lose one that's been fed" {
 
 test "the gene that was smudged last is highlighted" {
   tab = hatched()
-  tab.click(of_pip("[data-leaf=Thistle]"))
-  tab.click(of_pip("[data-leaf=Glowwort]"))
+  feed_pip(tab, "Thistle")
+  feed_pip(tab, "Glowwort")
 
   // Pip's hind legs are its eighth gene, whose middle is at 352.
   expect tab.attribute(of_pip(".highlight"), "x") == "329"
@@ -99,13 +105,13 @@ test "the gene that was smudged last is highlighted" {
 test "a risky leaf takes the last pair about as often as it says" {
   set_time_limit(120s)
   tab = hatched()
-  tab.click(of_pip("[data-leaf=Thistle]"))
+  feed_pip(tab, "Thistle")
   before = tab.stored(:local, "garden")
   var losses = 0
   for _ in 0..100 {
     tab.store(:local, "garden", before)
     expect tab.texts(of_pip(".odds"))[0] == "1 in 2 risk"
-    tab.click(of_pip("[data-leaf=Thistle]"))
+    feed_pip(tab, "Thistle")
     if tab.is_disabled("Raise Pip") { losses += 1 }
   }
 
