@@ -20,6 +20,11 @@ claim never uses dialog.confirm except [game.confirm]
 // No control can feed a youngster without the check that it has finished chewing.
 claim before garden.Garden.feed(_, id) { game.is_chewing(id) returned false }
 
+// No control can hatch over a youngster that's at stake, unless the player has said yes.
+claim before garden.Garden.hatch(current) {
+  current.at_stake().is_empty() or game.confirm returned true
+}
+
 view Page() {
   var shows_help = false
 

@@ -145,6 +145,44 @@ pub fn Garden.cross_at(edit self, seat: Seat, at: Crossing) {
   if seat == :mother { @mother.cross_at(at) } else { @father.cross_at(at) }
 }
 
+// Lists the young that the player has to be asked about before a new brood takes their place.
+pub fn Garden.at_stake(self) -> List<Caterpillar> {
+  // They're just those that could still be raised, and have eaten or are of a missing breed.
+  claim result
+    == @young
+      .filter(it => {
+        worn = it.caterpillar.worn
+        not it.is_raised
+          and can_walk(worn)
+          and (it.smudged.size > 0 or any breed: Breed {
+            breed.fits(worn) and every find in @finds { find.breed != breed }
+          })
+      })
+      .map(it => it.caterpillar)
+
+  @young
+    .filter(it => not it.is_raised and not it.smudged.is_empty() and can_walk(it.caterpillar.worn))
+    .map(it => it.caterpillar)
+}
+
+// The same from the player's side, by what raising a youngster would really do: nobody that would
+// add to the field guide is left out, and nobody that has eaten and would join the branch.
+pub proof fn nothing_is_lost_unasked(garden: Garden, egg: Size) {
+  require egg < garden.young.size
+
+  spec youngster = garden.young[egg]
+  spec raised = raised_copy(garden, youngster.caterpillar.id)
+  claim if raised.finds != garden.finds { garden.at_stake().has(youngster.caterpillar) }
+  claim if raised.adults != garden.adults and youngster.smudged.size > 0 {
+    garden.at_stake().has(youngster.caterpillar)
+  }
+}
+
+fn raised_copy(take garden: Garden, id: Size) -> Garden {
+  _ = garden.raise(id)
+  garden
+}
+
 // The new brood takes the place of the last one.
 pub fn Garden.hatch(edit self) {
   claim identical(self, Garden { ..old self, broods: old @broods + 1, young: @young })

@@ -1,15 +1,12 @@
 // The step from the pair to the nursery.
 import ../game
-import ../rules/anatomy { can_walk }
 import ../screens
 
 pub action hatch() {
   skip if running
 
-  at_stake = game.garden.young.filter(
-    it => not it.is_raised and not it.smudged.is_empty() and can_walk(it.caterpillar.worn)
-  )
-  names = at_stake.map(it => it.caterpillar.name).join(" and ")
+  at_stake = game.garden.at_stake()
+  names = at_stake.map(it => it.name).join(" and ")
   if at_stake.is_empty() or await may_leave(names) {
     if game.hatch() { crack_eggs() }
   }
