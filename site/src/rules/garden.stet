@@ -6,7 +6,7 @@ import ./breeds { Breed }
 import ./caterpillar { Caterpillar, brood_size, egg_of, wild_caterpillar, wild_count }
 import ./dice { Roll }
 import ./feeding { smudge }
-import ./gene { Pattern, Strand }
+import ./gene { Gene, Pattern, Strand }
 import ./repeats { smudging_keeps_traces }
 import ./trade { Crossing }
 
@@ -148,21 +148,42 @@ pub fn Garden.cross_at(edit self, seat: Seat, at: Crossing) {
 // Lists the young that the player has to be asked about before a new brood takes their place.
 pub fn Garden.at_stake(self) -> List<Caterpillar> {
   // They're just those that could still be raised, and have eaten or are of a missing breed.
-  claim result
-    == @young
-      .filter(it => {
-        worn = it.caterpillar.worn
-        not it.is_raised
-          and can_walk(worn)
-          and (it.smudged.size > 0 or any breed: Breed {
-            breed.fits(worn) and every find in @finds { find.breed != breed }
-          })
-      })
-      .map(it => it.caterpillar)
+  claim result.all_distinct(it => it.id)
+  claim every one in result { @young.any(it => it.caterpillar == one) }
+  claim every it in @young {
+    worn = it.caterpillar.worn
+    is_new = any breed: Breed { @would_gain(breed, worn) }
+    result.has(it.caterpillar)
+      == (not it.is_raised and can_walk(worn) and (it.smudged.size > 0 or is_new))
+  }
 
   @young
-    .filter(it => not it.is_raised and not it.smudged.is_empty() and can_walk(it.caterpillar.worn))
+    .filter(it => not it.is_raised and can_walk(it.caterpillar.worn))
+    .filter(it => not it.smudged.is_empty() or not @new_breeds(it.caterpillar.worn).is_empty())
     .map(it => it.caterpillar)
+}
+
+// Lists the breeds that the field guide lacks, and that would go with those young.
+pub fn Garden.breeds_at_stake(self) -> List<Breed> {
+  claim every breed: Breed {
+    result.has(breed) == @at_stake().any(it => @would_gain(breed, it.worn))
+  }
+
+  leaving = @at_stake()
+  Breed.all.filter(breed => leaving.any(it => @new_breeds(it.worn).has(breed)))
+}
+
+// Lists the breeds that this strand fits and the field guide lacks.
+fn Garden.new_breeds(self, strand: [Gene]) -> List<Breed> {
+  claim result.all_distinct(it => it)
+  claim every breed: Breed { result.has(breed) == @would_gain(breed, strand) }
+  claim result.is_empty() == not any breed: Breed { @would_gain(breed, strand) }
+
+  Breed.all.filter(breed => breed.fits(strand) and @first_of(breed) is none)
+}
+
+spec fn Garden.would_gain(self, breed: Breed, strand: [Gene]) -> Bool {
+  breed.fits(strand) and not @finds.any(it => it.breed == breed)
 }
 
 // The same from the player's side, by what raising a youngster would really do: nobody that would
@@ -265,7 +286,7 @@ pub fn Garden.raise(edit self, id: Size) -> List<Breed> {
   @adults.insert(0, grown)
   @young[index].is_raised = true
 
-  firsts = Breed.all.filter(breed => breed.fits(grown.worn) and @first_of(breed) is none)
+  firsts = @new_breeds(grown.worn)
   prove firsts.all_distinct(it => it)
   prove every breed in firsts {
     every find in @finds { find.breed != breed }

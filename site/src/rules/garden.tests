@@ -25,6 +25,17 @@ pub fn with_young_pip(worn: Str, carried: Str) -> Garden {
   garden
 }
 
+// A first brood whose four young wear these strands.
+pub fn with_young(worn: [Text]) -> Garden {
+  var garden = first_brood()
+  for egg, genes in worn {
+    was = garden.young[egg].caterpillar
+    garden.young[egg] = Youngster { caterpillar: Caterpillar { ..was, worn: all_wild(genes) } }
+  }
+
+  garden
+}
+
 pub fn with_mother_pip(worn: Str, carried: Str) -> Garden {
   var garden = with_young_pip(worn, carried)
   _ = garden.raise(pip)

@@ -1,7 +1,9 @@
 import test_tabs { BrowserTab, css }
+import ../gardens { open_garden }
 import ../rules/breeds { Breed }
 import ../rules/caterpillar { name_for }
-import ./nursery { hatched }
+import ../rules/garden { with_young, with_young_pip }
+import ./nursery { feed_pip, hatched }
 
 with test_tabs
 
@@ -10,10 +12,13 @@ fn hatch_again(tab: BrowserTab) {
   tab.click("Hatch their brood")
 }
 
+// This leaves out the toasts, which move into a dialog while it's open.
+fn question(tab: BrowserTab) -> Text { tab.texts(css("dialog > :is(h2, p)")).join(" ") }
+
 // Returns those of the first brood, and then the breeds, that the question mentions anywhere.
 fn mentioned(tab: BrowserTab) -> List<Text> {
   words = List.filled_by(4, egg => name_for(3 + egg)) + Breed.all.map(it => Text(it.title))
-  words.filter(it => tab.has_text(css("dialog"), it))
+  words.filter(it => question(tab).contains(it))
 }
 
 test "hatching asks before it drops a new breed, though nobody has eaten" {
@@ -22,10 +27,50 @@ test "hatching asks before it drops a new breed, though nobody has eaten" {
   hatch_again(tab)
   expect tab.is_visible("Leave Pip and Quince behind?")
   expect mentioned(tab) == ["Pip", "Quince", "Spare Boots"]
+  expect tab.has_text(css("dialog"), "a breed that your field guide still lacks: Spare Boots.")
   tab.click("Back to the nursery")
   expect tab.stored(:local, "garden") == before
 
   hatch_again(tab)
   tab.click("Hatch anyway")
   expect tab.texts(css(".youngster h2")) == ["Bobbin", "Fig", "Juniper", "Nib"]
+}
+
+test "there's no question about one that hasn't eaten, once the field guide has its breed" {
+  tab = hatched()
+  tab.click("Raise Pip")
+  hatch_again(tab)
+  expect tab.texts(css(".youngster h2")) == ["Bobbin", "Fig", "Juniper", "Nib"]
+}
+
+test "one that has eaten is named, with no breed if it's of none that's missing" {
+  tab = hatched()
+  tab.click("Raise Pip")
+  tab.click(css("[aria-label='Young Quince'] [data-leaf=Glowwort]"))
+  hatch_again(tab)
+  expect tab.is_visible("Leave Quince behind?") and mentioned(tab) == ["Quince"]
+  expect not question(tab).contains("field guide")
+}
+
+test "one that can't be raised isn't named, though it has eaten and has a spare pair" {
+  tab = hatched()
+  feed_pip(tab, "Cress")
+  hatch_again(tab)
+  expect mentioned(tab) == ["Quince", "Spare Boots"]
+}
+
+test "three names make a proper list" {
+  tab = open_garden(with_young(["zLL wL sL", "z. wL sL", "zL wLL sL", "zL wL sLL"]))
+  tab.click("Hatch their brood")
+  expect tab.is_visible("Leave Pip, Quince and Tansy behind?")
+  expect mentioned(tab) == ["Pip", "Quince", "Tansy", "Spare Boots"]
+}
+
+test "each missing breed is listed once" {
+  tab = open_garden(with_young_pip("zLLP wL sLP", "zL wL sL"))
+  tab.click("Hatch their brood")
+  expect tab.has_text(
+    css("dialog"),
+    "4 breeds that your field guide still lacks: Spare Boots, Unicorn, Night Light and Patchwork.",
+  )
 }
