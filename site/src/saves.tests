@@ -1,6 +1,6 @@
 // A save may have been damaged, or written by hand. One that play couldn't have made is refused.
 import json { Json }
-import test_tabs { css, open_tab }
+import test_tabs { BrowserTab, css, open_tab }
 import ./gardens { late_game }
 import ./rules/anatomy { can_walk }
 import ./rules/breeds { Breed }
@@ -124,4 +124,29 @@ test "the page warns of a refused save, keeps a copy, and plays on" with test_ta
   tab.click("Hatch their brood")
   expect tab.texts(css(".youngster h2")) == ["Pip", "Mallow", "Quince", "Tansy"]
   expect tab.stored(:local, "garden.unread") == damaged
+}
+
+const warning = "Your saved garden couldn't be read, so this is a new one."
+
+fn open_junk() -> BrowserTab {
+  tab = open_tab("/")
+  tab.store(:local, "garden", "junk")
+  tab.reload()
+  expect tab.is_visible(warning)
+  tab
+}
+
+fn expect_junk_put_aside(tab: BrowserTab) {
+  expect not tab.is_visible(warning)
+  tab.reload()
+  expect not tab.is_visible(warning)
+  expect tab.stored_keys(:local) == ["garden", "garden.unread"]
+  expect tab.stored(:local, "garden.unread") == "junk"
+}
+
+test "starting over ends the warning for good, and keeps the refused text" with test_tabs {
+  tab = open_junk()
+  tab.click("New garden")
+  tab.click("Start over")
+  expect_junk_put_aside(tab)
 }
