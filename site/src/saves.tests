@@ -150,3 +150,33 @@ test "starting over ends the warning for good, and keeps the refused text" with 
   tab.click("Start over")
   expect_junk_put_aside(tab)
 }
+
+test "so does any first move, whether or not it leaves the garden like a new one" with test_tabs {
+  controls: List<Text> = each(
+    ["Hatch their brood"],
+    ["Slide Burdock's strand left"],
+    ["Mother: Teasel"],
+    ["Mother: Burdock"],
+    ["Father: Sorrel"],
+    ["Cross Burdock's strands after gene 5"],
+    ["Cross Burdock's strands after gene 2"],
+    ["New garden", "Start over", "New garden", "Start over"],
+  )
+  tab = open_junk()
+  for control in controls { tab.click(control) }
+  expect_junk_put_aside(tab)
+}
+
+test "until there's a move, the refused text stays where it is" with test_tabs {
+  tab = open_junk()
+  for control in ["Nursery", "New garden", "Cancel"] { tab.click(control) }
+  expect tab.is_visible(warning) and tab.stored(:local, "garden") == "junk"
+}
+
+test "starting over doesn't lose the refused text when there's no room to copy it" with test_tabs {
+  tab = open_junk()
+  tab.set_storage_full(true)
+  tab.click("New garden")
+  tab.click("Start over")
+  expect tab.stored(:local, "garden") == "junk"
+}
