@@ -18,8 +18,17 @@ pub live is_unreadable = @saved.is_unreadable
 pub fn play<R: Owned>(make_move: pure fn(edit Garden) -> R) -> R? {
   seen = @garden
   outcome = @saved.change(it => if it == seen { some(make_move(edit it)) } else { none })
-  if outcome is none { say_it_changed() }
+  if outcome is none { say_it_changed() } else if @is_unreadable { replace_refused_save() }
   outcome
+}
+
+// A slot saves only a value that has changed, and a move such as starting over leaves the garden
+// just like the new one that stands in for a refused save. So this saves it with the pair swapped,
+// which has the slot put the refused text aside, and then saves it as it is.
+fn replace_refused_save() {
+  played = copy @garden
+  @saved.change(it => it.choose(:mother, played.lineup(:father).parent.id, 0))
+  @saved.set(played)
 }
 
 // Asks before a move. A yes counts only if the garden is still the one that was asked about.

@@ -1,6 +1,6 @@
 // A save may have been damaged, or written by hand. One that play couldn't have made is refused.
 import json { Json }
-import test_tabs { BrowserTab, css, open_tab }
+import test_tabs { BrowserTab, css, open_tab, role }
 import ./gardens { late_game }
 import ./rules/anatomy { can_walk }
 import ./rules/breeds { Breed }
@@ -149,6 +149,7 @@ test "starting over ends the warning for good, and keeps the refused text" with 
   tab.click("New garden")
   tab.click("Start over")
   expect_junk_put_aside(tab)
+  expect tab.stored(:local, "garden") == json.encode(Garden())
 }
 
 test "so does any first move, whether or not it leaves the garden like a new one" with test_tabs {
@@ -179,4 +180,6 @@ test "starting over doesn't lose the refused text when there's no room to copy i
   tab.click("New garden")
   tab.click("Start over")
   expect tab.stored(:local, "garden") == "junk"
+  expect tab.has_text(role(:alert), "couldn't be saved")
+  expect tab.texts(css(".parent h2")) == ["Burdock the mother", "Sorrel the father"]
 }
