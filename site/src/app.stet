@@ -7,6 +7,7 @@ import ./rules/garden
 import ./screens { Screen }
 import ./views/branch { Branch }
 import ./views/diagram { Diagram }
+import ./views/gene_name { GeneName }
 import ./views/guide { Guide, NextGoal }
 import ./views/help { Help }
 import ./views/night_trail { NightTrail }
@@ -28,7 +29,12 @@ claim before garden.Garden.hatch(current) {
 view Page() {
   var shows_help = false
 
-  <div class="page light">
+  <div
+    class="page light"
+    on.pointermove={gene_name.follow(event)}
+    on.pointerup={gene_name.let_go()}
+    on.pointercancel={gene_name.cancel_press()}
+  >
     <header class="masthead">
       <hgroup>
         <h1>"The " <em>"Smudged Copy"</em> " Caterpillars"</h1>
@@ -44,6 +50,7 @@ view Page() {
     <Screens/>
     <Branch/>
     if @shows_help { <Help on.close={@shows_help = false}/> }
+    <GeneName/>
     <tooltips.Tooltips/>
     <toasts.ToastList/>
     <dialog.ConfirmDialog/>

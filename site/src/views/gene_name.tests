@@ -1,6 +1,6 @@
 import json
 import test_tabs { BrowserTab, css, open_blank_tab, open_tab, wait }
-import ../gardens { late_game, open_late_game, overgrown }
+import ../gardens { late_game, overgrown }
 import ../reading { genes_drawn }
 import ../rules/garden { Garden }
 
@@ -115,4 +115,81 @@ test "a click on a carried strand isn't the first move after a refused save" {
   tab.store(:local, "garden", "junk")
   tab.click(tile("[aria-label=Mother] .carried", 7))
   expect tab.stored(:local, "garden") == "junk"
+}
+
+test "a finger gets the tile or the knot that it's on, though they lie close together" {
+  set_time_limit(120s)
+  garden = overgrown(1)
+  tab = open_on_phone(garden)
+  for i, gene in garden.lineup(:mother).parent.worn {
+    tab.tap(tile("[aria-label=Mother] .worn", i + 1))
+    expect names_shown(tab) == [gene.label()]
+  }
+
+  expect tab.stored(:local, "garden") == json.encode(garden)
+
+  // This name lies over the knots.
+  tab.tap(tile("[aria-label=Mother] .carried", 8))
+  knot = css("[aria-label=Mother] .knot[aria-label$='after gene 11']")
+  tab.tap(knot)
+  expect tab.attribute(knot, "aria-pressed") == "true" and names_shown(tab).is_empty()
+}
+
+test "a name goes at a click anywhere, or at a change of screen by the keyboard" {
+  tab = open_tab("/")
+  tab.resize(1800, 1200)
+  tab.click(tile("[aria-label=Teasel]", 2))
+  tab.hover("How it works")
+  wait(1m)
+  expect names_shown(tab) == ["front legs"]
+  match each(0..4) {
+    0 => tab.click(css("h1"))
+    1 => tab.press_in("The pair", "right")
+    2 => click_within(tab, css("[aria-label=Mother] .nudges"), css("[aria-label=Mother] :disabled"))
+    else => click_within(tab, css("body"), css("body"))
+  }
+
+  expect names_shown(tab).is_empty()
+}
+
+// This goes by way of an element round the target, so that it can try one that takes no presses.
+fn click_within(tab: BrowserTab, frame: Str, target: Str) {
+  tab.hover(frame)
+  (outer, inner) = (tab.bounding_box(frame), tab.bounding_box(target))
+  tab.point_at(frame, inner.x - outer.x + 8.0, inner.y - outer.y + 8.0)
+  tab.pointer_down()
+  tab.pointer_up()
+}
+
+test "a name follows its tile when a finger scrolls the page" {
+  tab = open_phone()
+  target = tile("[aria-label=Mother] .worn", 2)
+  tab.tap(target)
+  before = tab.bounding_box(target).y
+  tab.finger_down(css(".lead p"), 20.0, 20.0)
+  tab.finger_move(css(".lead p"), 20.0, -100.0)
+  tab.finger_up()
+  wait(100ms)
+  expect tab.bounding_box(target).y < before - 50.0
+  expect_name_at(tab, target, "front legs")
+}
+
+test "a name doesn't outlast its gene" {
+  tab = open_tab("/")
+  tab.click("Hatch their brood")
+  wait(2s)
+  tab.click(tile("[aria-label='Young Pip']", 6))
+  expect names_shown(tab) == ["middle legs"]
+  tab.press_in(css("[aria-label='Young Pip'] [data-leaf=Cress]"), "enter")
+  wait(100ms)
+  expect names_shown(tab).is_empty()
+}
+
+test "a shadow in the field guide keeps its genes to itself" {
+  tab = open_on_phone(late_game())
+  tab.click("Field guide")
+  for (breed, names) in [("Unicorn", 1), ("Stag", 0)] {
+    click_within(tab, css("[aria-label={breed}]"), tile("[aria-label={breed}]", 2))
+    expect names_shown(tab).size == names
+  }
 }

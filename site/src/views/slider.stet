@@ -4,6 +4,7 @@ import ../rules/breeding { Lineup }
 import ../rules/trade { Crossing }
 import ./creature { Body, Perch }
 import ./portrait { describe }
+import ./press { Press }
 import ./strand { Thread, Tiles }
 
 const worn_y = 88
@@ -11,7 +12,7 @@ const knot_y = 132
 const carried_y = 176
 
 // `pulled` is how far the pointer has moved, in the drawing's units.
-data Drag { pointer: Int, start_x: F64, pulled: F64 = 0.0 }
+data Drag { press: Press, start_x: F64, pulled: F64 = 0.0 }
 
 pub view StrandSlider(lineup: Lineup, on.cross: Crossing) {
   var drag: Drag? = none
@@ -19,19 +20,17 @@ pub view StrandSlider(lineup: Lineup, on.cross: Crossing) {
   live offset = F64(lineup.slip() * pitch) + (@drag?.pulled else 0.0)
 
   fn follow(event: PointerEvent) {
-    held = @drag else return
-    if held.pointer != event.id { return }
-    @drag = Drag {
-      ..held,
-      pulled: (event.client_x - held.start_x) * F64(@frame.width) / event.width,
+    if edit @drag is some(held) and held.press.pointer == event.id {
+      held.press.follow(event)
+      held.pulled = (event.client_x - held.start_x) * F64(@frame.width) / event.width
     }
   }
 
   fn let_go() {
-    if @drag is none { return }
+    is_tap = @drag?.press.is_tap else return
     let_go_at = @offset.round().to_int() else lineup.slip() * pitch
     @drag = none
-    if lineup.nearest(let_go_at) is some(at) { on.cross(at) }
+    if not is_tap and lineup.nearest(let_go_at) is some(at) { on.cross(at) }
   }
 
   <svg
@@ -64,7 +63,9 @@ pub view StrandSlider(lineup: Lineup, on.cross: Crossing) {
       role="img"
       aria-label="Carried strand. {describe(lineup.parent.carried)}"
       on.pointerdown={
-        if event.button == 0 { @drag = Drag { pointer: event.id, start_x: event.client_x } }
+        if event.button == 0 {
+          @drag = Drag { press: Press(event), start_x: event.client_x }
+        }
       }
       on.pointermove={}
     >

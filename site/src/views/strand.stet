@@ -1,13 +1,27 @@
 // A strand in SVG, as a row of tiles that are spaced like a body's segments.
+import page
 import ../rules/anatomy { pitch, segments }
 import ../rules/gene { Gene }
 import ./creature { Bud, Legs, Marks, Part }
+import ./gene_name
 
 pub view Tiles(strand: [Gene]) {
-  <g class="strand">
-    for segment in segments(strand) {
-      <g class="tile" data-gene={segment.gene.label()} transform="translate({segment.x} 0)">
-        <title>{segment.gene.label()}</title>
+  var id = page.uuid()
+
+  fn ask_name(event: PointerEvent, number: Int, name: Str) {
+    gene_name.press_tile(event, "#strand-{@id} > [data-gene='{name}']:nth-child({number})", name)
+  }
+
+  <g class="strand" id="strand-{@id}">
+    for i, segment in segments(strand) {
+      name = segment.gene.label()
+      <g
+        class="tile"
+        data-gene={name}
+        transform="translate({segment.x} 0)"
+        on.pointerdown={ask_name(event, i + 1, name)}
+      >
+        <title>{name}</title>
         <Tile gene={segment.gene}/>
       </g>
     }
