@@ -40,11 +40,16 @@ fn marks_in(path: Str) -> Text {
 }
 
 // Names the gene that a segment or a tile looks like, or else says what's wrong with it.
-fn gene_at(tab: BrowserTab, place: Str) -> Text {
+pub fn gene_drawn(tab: BrowserTab, place: Str) -> Text {
   shade = tab.attribute(css("{place} [class^=form-]"), "class") else "no shade"
   marks = marks_in(tab.attribute(css("{place} .marks"), "d") else "no marks")
   growth = growths.filter(it => tab.count(css("{place} {it.1}")) > 0).map(it => it.0).join(" and ")
-  gene = gene_that_has(shade, marks, growth) else return "({shade} with {marks} and {growth})"
+  gene_that_has(shade, marks, growth) else "({shade} with {marks} and {growth})"
+}
+
+// The same, and its label has to agree.
+fn gene_at(tab: BrowserTab, place: Str) -> Text {
+  gene = gene_drawn(tab, place)
   label = tab.attribute(css(place), "data-gene") else "nothing"
   if label == gene { gene } else { "({gene} labeled {label})" }
 }

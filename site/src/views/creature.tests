@@ -1,6 +1,6 @@
 import codec
 import test_tabs { BrowserTab, css, open_tab }
-import ../reading { all_fit, are_in_line, genes_drawn, middles }
+import ../reading { all_fit, are_in_line, gene_drawn, genes_drawn, middles }
 
 const style_sheet: Str = embed "../../style.css"
 
@@ -21,9 +21,22 @@ test "each of the twelve genes has its own shade, marks and growth" with test_ta
   ]
 }
 
+test "the help names each gene of its picture, in plain view beside its tile" with test_tabs {
+  tab = open_sampler()
+  tab.resize(each(1280, 390, 360), 740)
+  genes = genes_drawn(tab, "dialog .tile")
+  expect tab.texts(css(".legend li")) == genes
+  for i, gene in genes {
+    expect gene_drawn(tab, ".legend li:nth-child({i + 1})") == gene
+  }
+
+  expect all_fit(tab, "dialog", ".legend li")
+  expect not tab.overflows_horizontally(css("dialog, .legend li"))
+}
+
 test "on the screen, segments run from the head to the tail, each above its tile" with test_tabs {
   tab = open_sampler()
-  (segments, tiles) = (middles(tab, "dialog .skin"), middles(tab, "dialog .swatch"))
+  (segments, tiles) = (middles(tab, "dialog .skin"), middles(tab, "dialog .tile .swatch"))
   expect segments.size == 12 and tiles.size == 12
   expect every i in 0..12 { are_in_line(segments[i], tiles[i]) }
 

@@ -4,14 +4,25 @@ import ../rules/gene { max_genes }
 import ../rules/notation
 import ../rules/trade { tolerance }
 import ./portrait { Portrait }
+import ./strand { Tile }
 
 pub view Help(on.close) {
+  sampler = notation.strand("z.LBP w.LBP s.LBP")
+
   <dialog.Dialog class="help" aria-label="How it works" on.close={on.close()}>
     <h2 tabindex="-1" autofocus>"How it works"</h2>
-    <Portrait strand={notation.strand("z.LBP w.LBP s.LBP")} room={12}/>
+    <Portrait strand={sampler} room={12}/>
+    <ol class="legend" aria-label="Its genes, from head to tail">
+      for gene in sampler key gene.label() {
+        <li>
+          <svg viewBox="-17 -25 34 50" aria-hidden="true"><Tile gene={gene}/></svg>
+          {gene.label()}
+        </li>
+      }
+    </ol>
     <p>
       <strong>"Genes. "</strong>
-      "Zigzags grow front legs and horns, waves grow middle legs and paddles, and spots grow hind legs and lamps. Each comes in four shades: bare, legs, bud and finished part."
+      "Zigzags grow front legs and horns, waves grow middle legs and paddles, and spots grow hind legs and lamps. Each comes in four shades: bare, legs, bud and finished part. Tap a tile for its name."
     </p>
     <p>
       <strong>"Slips. "</strong>

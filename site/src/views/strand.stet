@@ -34,7 +34,7 @@ pub view Thread(genes: Int) {
 }
 
 // A tile has its gene's pattern on top, and a small picture of what it grows underneath.
-view Tile(gene: Gene) {
+pub view Tile(gene: Gene) {
   <g class="form-{gene.form.name} pattern-{gene.pattern.name}">
     <rect class="card-back" x="-15" y="-23" width="30" height="46" rx="8"/>
     <path class="swatch" d="M-15-1v-14q0-8 8-8h14q8 0 8 8v14z"/>
