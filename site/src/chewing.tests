@@ -1,6 +1,8 @@
 // A youngster chews for half a second after each meal, and takes no leaf meanwhile.
+import json
 import test_tabs { BrowserTab, css, wait }
 import ./reading { genes_drawn }
+import ./rules/garden { with_young_pip }
 import ./views/nursery { feed_pip, hatched, of_pip }
 
 with test_tabs
@@ -133,4 +135,14 @@ test "a new garden's Pip isn't chewing the old one's meal" {
   for control in ["New garden", "Start over", "Hatch their brood"] { tab.click(control) }
   feed_pip(tab, "Thistle")
   expect_one_thistle_eaten(tab)
+}
+
+test "the second half of a double click is no meal, even if nobody is chewing" {
+  // The first half only makes this tab catch up, so the odds are ones that the player hasn't read.
+  tab = hatched()
+  newer = json.encode(with_young_pip("zL wL sL", "zL wL sL"))
+  tab.store(:local, "garden", newer, is_heard: false)
+  tab.double_click(of_pip("[data-leaf=Thistle]"))
+  expect tab.texts(of_pip("[data-leaf=Thistle] .odds")) == ["takes last pair"]
+  expect tab.stored(:local, "garden") == newer
 }

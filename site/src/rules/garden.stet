@@ -186,8 +186,8 @@ spec fn Garden.would_gain(self, breed: Breed, strand: [Gene]) -> Bool {
   breed.fits(strand) and not @finds.any(it => it.breed == breed)
 }
 
-// The same from the player's side, by what raising a youngster would really do: nobody that would
-// add to the field guide is left out, and nobody that has eaten and would join the branch.
+// This checks `at_stake` by what raising a youngster would really do. It leaves out nobody that
+// would add to the field guide, and nobody that has eaten and would join the branch.
 pub proof fn nothing_is_lost_unasked(garden: Garden, egg: Size) {
   require egg < garden.young.size
 

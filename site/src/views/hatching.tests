@@ -74,3 +74,11 @@ test "each missing breed is listed once" {
     "4 breeds that your field guide still lacks: Spare Boots, Unicorn, Night Light and Patchwork.",
   )
 }
+
+test "a second Enter on the button isn't a yes" {
+  tab = hatched()
+  tab.click("The pair")
+  tab.press_in("Hatch their brood", "enter")
+  tab.press("enter")
+  expect tab.texts(css(".youngster h2")) == ["Pip", "Mallow", "Quince", "Tansy"]
+}
