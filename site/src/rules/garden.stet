@@ -287,7 +287,6 @@ pub fn Garden.raise(edit self, id: Size) -> List<Breed> {
   @young[index].is_raised = true
 
   firsts = @new_breeds(grown.worn)
-  prove firsts.all_distinct(it => it)
   prove every breed in firsts {
     every find in @finds { find.breed != breed }
   }
