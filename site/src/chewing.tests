@@ -2,7 +2,7 @@
 import json
 import test_tabs { BrowserTab, css, wait }
 import ./reading { genes_drawn }
-import ./rules/garden { with_young_pip }
+import ./rules/garden { Garden, with_young_pip }
 import ./views/nursery { feed_pip, hatched, of_pip }
 
 with test_tabs
@@ -27,7 +27,8 @@ test "a double click, a double tap or two quick presses of Enter make one meal" 
   wait(1s)
   expect_one_thistle_eaten(tab)
   tab.click(thistle)
-  expect tab.has_text(of_pip(".news"), "It has room for 1 leaf.")
+  saved = json.try_decode<Garden>(tab.stored(:local, "garden") else "") else panic("no save")
+  expect saved.young[0].smudged.size == 2
 }
 
 type Means = mouse | finger | enter | space
