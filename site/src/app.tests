@@ -59,7 +59,7 @@ test "agreeing to leave one youngster behind doesn't lose another that's been fe
   first.click(css("[aria-label='Young Pip'] [data-leaf=Thistle]"))
   first.click("The pair")
   first.click("Hatch their brood")
-  expect first.has_text(css("dialog"), "Leave Pip behind?")
+  expect first.has_text(css("dialog"), "Leave Pip and Quince behind?")
 
   second.click("Hatch their brood")
   second.click("Hatch anyway")
