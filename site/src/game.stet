@@ -2,6 +2,7 @@
 import storage
 import widgets/dialog
 import widgets/toasts
+import ./rules/aim { Aim }
 import ./rules/dice
 import ./rules/garden { Garden, Seat }
 import ./rules/gene { Pattern }
@@ -59,6 +60,8 @@ pub fn confirm(
 fn say_it_changed() {
   toasts.show("The garden has changed in another tab, so that move wasn't made.")
 }
+
+pub fn aim_for(aim: Aim?) { _ = play((edit it) => it.aim_for(aim)) }
 
 pub fn choose(seat: Seat, id: Size) {
   roll = dice.throw().number

@@ -1,5 +1,6 @@
 // Everything that a player has, and the moves that change it.
 import json { Json }
+import ./aim { Aim }
 import ./anatomy { can_walk }
 import ./breeding { Lineup }
 import ./breeds { Breed }
@@ -48,6 +49,7 @@ pub type Garden {
   pub readonly young: List<Youngster> = [],
   pub readonly broods: Int = 0,
   pub readonly finds: List<Find> = [],
+  pub readonly aim: Aim? = none,
 }
   // Nobody joins the adults without all the legs that it needs.
   claim every adult in @adults { can_walk(adult.worn) }
@@ -143,6 +145,12 @@ pub fn Garden.cross_at(edit self, seat: Seat, at: Crossing) {
   claim if @lineup(seat).places().has(at) { @lineup(seat).crossing == at } else { self == old self }
 
   if seat == :mother { @mother.cross_at(at) } else { @father.cross_at(at) }
+}
+
+pub fn Garden.aim_for(edit self, aim: Aim?) {
+  claim identical(self, Garden { ..old self, aim })
+
+  @aim = aim
 }
 
 // Lists the young that the player has to be asked about before a new brood takes their place.

@@ -6,6 +6,6 @@ h2 { font-size: 1.15rem }
 h2 small { display: block; font: 0.8rem var(--font-sans); color: var(--muted-foreground) }
 .credit { font-weight: 600; color: var(--primary) }
 .shadow { filter: grayscale(1) blur(1px); opacity: 0.3; pointer-events: none }
-.goal { display: flex; align-items: center; gap: 10px; padding: 8px 14px; border-radius: 12px; background: var(--ink); color: #ffe58a }
-.goal p { flex: 1; color: #eadcf8 }
+.goal { display: flex; flex-wrap: wrap; align-items: center; gap: 6px 10px; padding: 8px 14px; border-radius: 12px; background: var(--ink); color: #ffe58a }
+.goal p { flex: 1 1 15rem; color: #eadcf8 }
 .goal strong { color: #ffe58a }

@@ -3,6 +3,7 @@ import icons { Icon }
 import ../game
 import ../rules/breeds { Breed, hint }
 import ../rules/notation
+import ./aim { AimPicker }
 import ./portrait { Portrait }
 
 pub view Guide() {
@@ -34,10 +35,13 @@ view Plate(breed: Breed) {
 pub view NextGoal() {
   <div class="goal">
     <Icon name={icons.sparkles}/>
-    if Breed.all.first_where(it => game.garden.first_of(it) is none) is some(breed) {
+    if game.garden.aim is some(:breed(breed)) {
+      <p><strong>"A {breed.title} has {breed.wanted}."</strong> " {hint(breed)}"</p>
+    } else if Breed.all.first_where(it => game.garden.first_of(it) is none) is some(breed) {
       <p><strong>"Next, raise one with {breed.wanted}."</strong> " {hint(breed)}"</p>
     } else {
       <p><strong>"Your field guide is complete."</strong> " Breed whatever you like."</p>
     }
+    <AimPicker/>
   </div>
 }

@@ -1,0 +1,5 @@
+// What the player is trying to raise.
+import ./breeds { Breed }
+
+// `new_breed` is any that the field guide lacks at the time.
+pub type Aim = new_breed | breed(Breed)

@@ -1,0 +1,84 @@
+import json
+import test_tabs { BrowserTab, css, open_tab }
+import ../gardens { late_game, open_garden }
+import ../rules/garden { Garden }
+import ../screens { Screen }
+
+with test_tabs
+
+pub fn aim_for(tab: BrowserTab, title: Str) { tab.type("Aim for", title) }
+
+pub fn aim_shown(tab: BrowserTab) -> Text { tab.texts(css(".aim option:checked")).join(", ") }
+
+fn goal(tab: BrowserTab) -> Text { tab.texts(css(".goal p")).join(" ") }
+
+test "the aims are nothing, any new breed and the twelve breeds, on every screen" {
+  tab = open_tab("/")
+  for screen in Screen.all {
+    tab.click(screen.label)
+    expect aim_shown(tab) == "Nothing"
+    expect tab.texts(css(".aim option")).join(", ")
+      == "Nothing, Any new breed, Spare Boots, Unicorn, Night Light, Paddler, Patchwork, Moon Pilgrim, Button, Centipede, Long Train, Stag, Galley, Chandelier"
+  }
+}
+
+test "an aimed-for breed and its hint replace the suggestion" {
+  tab = open_tab("/")
+  suggestion = goal(tab)
+  expect suggestion.starts_with("Next, raise one with a spare pair of legs.")
+  aim_for(tab, "Paddler")
+  expect goal(tab)
+    == "A Paddler has a paddle. Slip at the waves for spare middle legs, and feed cress."
+  aim_for(tab, each("Nothing", "Any new breed"))
+  expect goal(tab) == suggestion
+}
+
+test "the aim outlasts a reload, and is the same in a second tab" {
+  title = each("Unicorn", "Any new breed")
+  tab = open_tab("/")
+  aim_for(tab, title)
+  tab.reload()
+  second = open_tab("/")
+  expect aim_shown(tab) == title and aim_shown(second) == title
+  aim_for(second, "Stag")
+  expect aim_shown(tab) == "Stag"
+}
+
+test "aiming and then not aiming leaves the garden as it was, and a new garden has no aim" {
+  tab = open_garden(late_game())
+  before = tab.screen()
+  aim_for(tab, "Night Light")
+  aim_for(tab, "Nothing")
+  expect tab.stored(:local, "garden") == json.encode(late_game()) and tab.screen() == before
+
+  aim_for(tab, "Night Light")
+  tab.click("New garden")
+  tab.click("Start over")
+  expect aim_shown(tab) == "Nothing" and tab.stored(:local, "garden") == json.encode(Garden())
+}
+
+test "a tab that's behind sets no aim, and doesn't show the one that it refused" {
+  tab = open_tab("/")
+  newer = json.encode(late_game())
+  tab.store(:local, "garden", newer, is_heard: false)
+  aim_for(tab, "Stag")
+  expect tab.stored(:local, "garden") == newer and aim_shown(tab) == "Nothing"
+}
+
+// The page wrote this before it had aims. Pip has a horn, and is the mother at knot (6, 2).
+const save_before_aims: Str = embed "../save_before_aims.json"
+
+test "a garden that was saved before there were aims opens as it was" {
+  tab = open_tab("/")
+  tab.store(:local, "garden", save_before_aims.trim())
+  tab.reload()
+  expect aim_shown(tab) == "Nothing" and tab.count(css(".alert")) == 0
+  expect tab.texts(css(".adult h3")) == ["Quince", "Pip", "Burdock", "Sorrel", "Teasel"]
+  expect tab.texts(css(".parent h2")) == ["Pip the mother", "Sorrel the father"]
+
+  before = tab.screen()
+  aim_for(tab, "Night Light")
+  expect tab.screen() != before
+  aim_for(tab, "Nothing")
+  expect tab.screen() == before and tab.stored(:local, "garden") == save_before_aims.trim()
+}
