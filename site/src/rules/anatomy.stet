@@ -61,3 +61,34 @@ fn note(edit found: List<Feature>, count: Int, noun: Str, tone: Tone) {
     found.push(Feature { text: count.with_noun(noun, "{noun}s"), tone })
   }
 }
+
+// How many of a strand's genes of one pattern grow each thing.
+pub data Growths { legs: Int, buds: Int, parts: Int }
+
+// All that a strand's breed and its leaves' odds depend on. The order of its genes doesn't matter.
+pub data Census { size: Int, zigzag: Growths, wave: Growths, spot: Growths }
+
+pub fn Census.new(strand: [Gene]) -> Census {
+  Census {
+    size: strand.size,
+    zigzag: growths(strand, :zigzag),
+    wave: growths(strand, :wave),
+    spot: growths(strand, :spot),
+  }
+}
+
+fn growths(strand: [Gene], pattern: Pattern) -> Growths {
+  Growths {
+    legs: tally(strand, pattern, :legs),
+    buds: tally(strand, pattern, :bud),
+    parts: tally(strand, pattern, :part),
+  }
+}
+
+pub fn Census.of(self, pattern: Pattern) -> edit Growths {
+  match pattern {
+    :zigzag => @zigzag
+    :wave => @wave
+    :spot => @spot
+  }
+}

@@ -1,5 +1,5 @@
 // The breeds in the field guide, in the order that the page suggests them.
-import ./anatomy { tally }
+import ./anatomy { Census, tally }
 import ./gene { Gene, Pattern }
 
 // `specimen` is an example in notation.stet's letters, whose shadow is shown until one is raised.
@@ -33,6 +33,26 @@ pub fn Breed.fits(self, strand: [Gene]) -> Bool {
     :stag => tally(strand, :zigzag, :part) >= 3
     :galley => tally(strand, :wave, :part) >= 3
     :chandelier => tally(strand, :spot, :part) >= 3
+  }
+}
+
+// The same from counts alone, for the advice, which tries a great many ways to feed each strand.
+pub fn Breed.fits_census(self, census: Census) -> Bool {
+  (zigzag, wave, spot) = (census.zigzag, census.wave, census.spot)
+  kinds = min(zigzag.parts, 1) + min(wave.parts, 1) + min(spot.parts, 1)
+  match self {
+    :spare_boots => zigzag.legs >= 2 or wave.legs >= 2 or spot.legs >= 2
+    :unicorn => zigzag.parts >= 1
+    :night_light => spot.parts >= 1
+    :paddler => wave.parts >= 1
+    :patchwork => kinds >= 2
+    :pilgrim => kinds == 3
+    :button => census.size == 3
+    :centipede => zigzag.legs + wave.legs + spot.legs >= 9
+    :long_train => census.size >= 16
+    :stag => zigzag.parts >= 3
+    :galley => wave.parts >= 3
+    :chandelier => spot.parts >= 3
   }
 }
 
