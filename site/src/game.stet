@@ -12,6 +12,8 @@ const chewing_time = 500ms
 
 live saved = storage.slot("garden", Garden())
 pub live garden = @saved.value
+pub live aim = @garden.aim
+pub live wanted = @garden.wanted()
 pub live is_unreadable = @saved.is_unreadable
 
 // Makes a move on the garden that the player sees, and returns the move's result. If another tab

@@ -1,5 +1,6 @@
 // Everything that a player has, and the moves that change it.
 import json { Json }
+import ./advice { Room }
 import ./aim { Aim }
 import ./anatomy { can_walk }
 import ./breeding { Lineup }
@@ -34,6 +35,8 @@ pub type Youngster {
 pub Youngster is Json
 
 pub fn Youngster.is_hungry(self) -> Bool { not @is_raised and @smudged.size < appetite }
+
+pub fn Youngster.room(self) -> Room { appetite - @smudged.size }
 
 // The first of its breed to be raised. The field guide keeps it even after it has been let go.
 pub type Find { pub readonly breed: Breed, pub readonly caterpillar: Caterpillar }
@@ -151,6 +154,21 @@ pub fn Garden.aim_for(edit self, aim: Aim?) {
   claim identical(self, Garden { ..old self, aim })
 
   @aim = aim
+}
+
+// Lists the breeds that would meet the aim just now.
+pub fn Garden.wanted(self) -> List<Breed> {
+  claim every breed: Breed { result.has(breed) == @is_aiming_for(breed) }
+
+  match @aim {
+    none => []
+    some(:breed(breed)) => [breed]
+    some(:new_breed) => Breed.all.filter(it => @first_of(it) is none)
+  }
+}
+
+spec fn Garden.is_aiming_for(self, breed: Breed) -> Bool {
+  @aim == some(:breed(breed)) or (@aim == some(:new_breed) and not @finds.any(it => it.breed == breed))
 }
 
 // Lists the young that the player has to be asked about before a new brood takes their place.

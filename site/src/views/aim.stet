@@ -10,16 +10,12 @@ pub view AimPicker() {
     "Aim for"
     <select
       class="picker"
-      value={choices.find(game.garden.aim) else panic("every aim is a choice")}
+      value={choices.find(game.aim) else panic("every aim is a choice")}
       on.change={game.aim_for(choices[value])}
     >
-      for i, choice in choices key i { <option value="{i}">{title(choice)}</option> }
+      for i, choice in choices key i {
+        <option value="{i}">{choice?.title() else "Nothing"}</option>
+      }
     </select>
   </label>
-}
-
-table title(choice: Aim?) -> Str {
-  none                => "Nothing"
-  some(:new_breed)    => "Any new breed"
-  some(:breed(breed)) => breed.title
 }

@@ -35,7 +35,7 @@ view Plate(breed: Breed) {
 pub view NextGoal() {
   <div class="goal">
     <Icon name={icons.sparkles}/>
-    if game.garden.aim is some(:breed(breed)) {
+    if game.aim is some(:breed(breed)) {
       <p><strong>"A {breed.title} has {breed.wanted}."</strong> " {hint(breed)}"</p>
     } else if Breed.all.first_where(it => game.garden.first_of(it) is none) is some(breed) {
       <p><strong>"Next, raise one with {breed.wanted}."</strong> " {hint(breed)}"</p>

@@ -25,6 +25,27 @@ footer { display: flex; align-items: center; gap: 6px; min-height: 3.7rem }
 .raise { align-self: stretch; height: auto; background: var(--primary); color: white }
 .leaf[aria-disabled="false"]:hover, .raise:enabled:hover { filter: brightness(0.94) }
 
+/* Advice comes and goes without moving a button. */
+.outlook { display: flex; align-items: center; justify-content: space-between; margin-bottom: 8px; font-size: 0.85rem }
+.advised { position: relative; box-shadow: 0 0 0 3px var(--ink) }
+
+.advised .best {
+  position: absolute;
+  top: -0.8rem;
+  left: 50%;
+  translate: -50%;
+  display: flex;
+  align-items: center;
+  gap: 2px;
+  padding: 0 6px;
+  border-radius: 1rem;
+  font-size: 0.7rem;
+  font-weight: 600;
+  line-height: 1rem;
+  background: var(--ink);
+  color: #ffe58a;
+}
+
 /* Chewing moves no button, and leaves the new odds easy to read. */
 .chewing { --ripple: 0.125s }
 .chewing .leaf:not(.spent) { opacity: 1; filter: saturate(0.4) }

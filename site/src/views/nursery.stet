@@ -1,12 +1,14 @@
 // The latest brood, to feed and to raise.
 import icons { Icon }
 import ../game
+import ../rules/advice { Advice, advice_for, chance_for }
 import ../rules/anatomy { can_walk }
 import ../rules/feeding { Outlook, leaf_name, outlook }
-import ../rules/garden { Youngster, appetite }
+import ../rules/garden { Youngster }
 import ../rules/gene { Pattern }
 import ../screens
 import ./branch { DiagramButton, Seats }
+import ./forecast { Forecast }
 import ./hatching
 import ./portrait { Features, Portrait }
 
@@ -31,6 +33,7 @@ pub view Nursery() {
 view Cot(youngster: Youngster) {
   live child = youngster.caterpillar
   live is_chewing = game.is_chewing(@child.id) and not youngster.is_raised
+  live advice = advice_for(@child.worn, youngster.room(), game.wanted)
 
   <article
     class="youngster paper"
@@ -51,15 +54,29 @@ view Cot(youngster: Youngster) {
       </div>
     </div>
     <p class="news" role="status">{news(youngster)}</p>
+    if game.aim is not none and not youngster.is_raised {
+      <div class="outlook" role="status">
+        <Forecast
+          chance={chance_for(@child.worn, youngster.room(), game.wanted)}
+        />
+        if @advice is some(step) {
+          <p class="advice">"Advice: " <strong>{step_name(step)}</strong></p>
+        }
+      </div>
+    }
     <footer>
       if not youngster.is_raised {
-        for leaf in Pattern.all { <LeafButton youngster={youngster} leaf={leaf}/> }
+        for leaf in Pattern.all {
+          <LeafButton youngster={youngster} leaf={leaf} is_advised={@advice == some(:feed(leaf))}/>
+        }
         <button
           class="raise"
+          class.advised={@advice is some(:raise)}
           aria-label="Raise {@child.name}"
           disabled={not can_walk(@child.worn)}
           on.click={game.raise(@child.id)}
         >
+          if @advice is some(:raise) { <BestTag/> }
           "Raise"
         </button>
       } else if game.garden.adult(@child.id) is some(adult) {
@@ -70,6 +87,15 @@ view Cot(youngster: Youngster) {
   </article>
 }
 
+table step_name(step: Advice) -> Str {
+  :raise      => "Raise"
+  :feed(leaf) => leaf_name(leaf)
+}
+
+view BestTag() {
+  <span class="best"><Icon name={icons.star}/>"Best"</span>
+}
+
 fn news(youngster: Youngster) -> Text {
   worn = youngster.caterpillar.worn
   if youngster.is_raised { return "It has grown up, and left the nursery." }
@@ -77,7 +103,7 @@ fn news(youngster: Youngster) -> Text {
     return "It can't climb to the branch, so it will live in the clover."
   }
 
-  left = appetite - youngster.smudged.size
+  left = youngster.room()
   hunger = if left == 0 {
     "It's full."
   } else {
@@ -88,7 +114,7 @@ fn news(youngster: Youngster) -> Text {
   "Gene {at + 1} smudged into a {worn[at].label()}. {hunger}"
 }
 
-view LeafButton(youngster: Youngster, leaf: Pattern) {
+view LeafButton(youngster: Youngster, leaf: Pattern, is_advised: Bool) {
   var has_focus = false
   var began_too_soon = false
   live id = youngster.caterpillar.id
@@ -105,6 +131,7 @@ view LeafButton(youngster: Youngster, leaf: Pattern) {
   <button
     class="leaf"
     class.risky={@chance is :risky(_)}
+    class.advised={is_advised}
     class.spent={@is_spent}
     data-leaf={leaf_name(leaf)}
     aria-disabled={@is_spent or game.is_chewing(@id)}
@@ -116,6 +143,7 @@ view LeafButton(youngster: Youngster, leaf: Pattern) {
     on.keydown={if not event.repeat { @began_too_soon = game.is_chewing(@id) }}
     on.click={finish_press(event)}
   >
+    if is_advised { <BestTag/> }
     <span><Icon name={icons.leaf}/>{leaf_name(leaf)}</span>
     <small>"for {leaf.part}s"</small>
     <small class="odds">{odds_text(@chance)}</small>

@@ -1,0 +1,99 @@
+// The chances and the advice, read back from each screen that shows them.
+import test_tabs { BrowserTab, css, open_tab }
+import ../gardens { open_garden }
+import ../rules/dice { loaded }
+import ../rules/garden { Garden, with_young_pip }
+import ./aim { aim_for }
+import ./nursery { feed_pip, hatched, of_pip }
+
+with test_tabs
+
+// Returns each youngster's chance and advice, and expects just the advised button to be marked.
+fn nursery(tab: BrowserTab) -> List<Text> {
+  tab.texts(css(".youngster h2")).map(name => {
+    card = "[aria-label='Young {name}']"
+    advice = tab.texts(css("{card} .advice strong"))
+    expect tab.texts(css("{card} .best")) == advice.map(_ => Text("Best"))
+    for step in advice {
+      button = if step == "Raise" { ".raise" } else { "[data-leaf={step}]" }
+      expect tab.count(css("{card} {button}.advised .best")) == 1
+    }
+
+    (tab.texts(css("{card} .chance")) + advice).join(", ")
+  })
+}
+
+test "with no aim, no screen shows a chance or advice" {
+  tab = hatched()
+  for screen in ["Nursery", "The pair"] {
+    tab.click(screen)
+    expect tab.count(css(".chance, .advice, .advised, .best")) == 0
+  }
+}
+
+test "Pip's chance of a horn is 50% until the second thistle settles it" {
+  tab = open_tab("/")
+  aim_for(tab, "Unicorn")
+  tab.click("Hatch their brood")
+  expect nursery(tab) == ["50%, Thistle", "no chance", "no chance", "no chance"]
+  feed_pip(tab, "Thistle")
+  expect nursery(tab)[0] == "50%, Thistle"
+
+  var (before, endings) = (tab.stored(:local, "garden"), Set<Text>())
+  for _ in 0..12 {
+    tab.store(:local, "garden", before)
+    feed_pip(tab, "Thistle")
+    endings.add("{tab.texts(of_pip(".tone-special"))[0]}: {nursery(tab)[0]}")
+  }
+
+  expect endings.keys().sorted() == ["1 horn: certain, Raise", "2 horn buds: no chance"]
+}
+
+test "any new breed is one that the field guide lacks just now" {
+  tab = hatched()
+  aim_for(tab, "Any new breed")
+  expect nursery(tab) == ["certain, Raise", "no chance", "certain, Raise", "no chance"]
+  tab.click("Raise Pip")
+  expect nursery(tab) == ["", "no chance", "50%, Glowwort", "no chance"]
+}
+
+test "the advice is the best leaf, then the quickest, and then the leftmost" {
+  (breed, genes, shown) = each(
+    ("Patchwork", "zLB wLLB sLP", "77%, Cress"),
+    ("Paddler", "zLL wLB sL", "50%, Cress"),
+    ("Moon Pilgrim", "zLLLLLB wLLLLLB sLLLLLB", "under 1%, Thistle"),
+  )
+  tab = open_garden(with_young_pip(genes, "zL wL sL"))
+  tab.click("Nursery")
+  aim_for(tab, breed)
+  expect nursery(tab)[0] == shown
+}
+
+test "a youngster has only the leaves that it has room for" {
+  // Two meals leave it wearing zLB wLLB sLP.
+  var garden = with_young_pip("zLL wLLL sLP", "zL wL sL")
+  garden.feed(3, :zigzag, loaded(1))
+  garden.feed(3, :wave, loaded(2))
+  tab = open_garden(garden)
+  tab.click("Nursery")
+  aim_for(tab, "Patchwork")
+  expect nursery(tab)[0] == "50%, Thistle"
+  aim_for(tab, "Stag")
+  expect nursery(tab)[0] == "no chance"
+}
+
+test "choosing an aim changes no leaf's odds, and advice moves no leaf as it comes and goes" {
+  tab = hatched()
+  tab.set_reduced_motion(true)
+  odds = tab.texts(css(".odds"))
+  aim_for(tab, "Unicorn")
+  expect tab.texts(css(".odds")) == odds
+  leaves = leaves_on_card(tab)
+  aim_for(tab, "Paddler")
+  expect nursery(tab)[0] == "no chance" and leaves_on_card(tab) == leaves
+}
+
+fn leaves_on_card(tab: BrowserTab) -> List<(F64, F64)> {
+  card = tab.bounding_box(of_pip(""))
+  tab.bounding_boxes(of_pip(".leaf")).map(it => (it.x - card.x, it.y - card.y))
+}
