@@ -18,10 +18,11 @@ fn shown() -> Garden {
 // Picks each of the things that another tab might do to that garden, and returns its save.
 fn changed_elsewhere() -> Text {
   var played = shown()
-  match each(0..4) {
+  match each(0..5) {
     0 => played.feed(sloe, :wave, loaded(0))
     1 => played.choose(:father, 2, 0)
     2 => played.hatch()
+    3 => played.aim_for(:new_breed)
     else => {
       // A new garden hands out the same ids and names again.
       played = Garden()

@@ -167,25 +167,35 @@ pub fn Garden.wanted(self) -> List<Breed> {
   }
 }
 
+fn Garden.fits_aim(self, strand: [Gene]) -> Bool {
+  claim result == any breed: Breed { @is_aiming_for(breed) and breed.fits(strand) }
+
+  @wanted().any(it => it.fits(strand))
+}
+
 spec fn Garden.is_aiming_for(self, breed: Breed) -> Bool {
   @aim == some(:breed(breed)) or (@aim == some(:new_breed) and not @finds.any(it => it.breed == breed))
 }
 
 // Lists the young that the player has to be asked about before a new brood takes their place.
 pub fn Garden.at_stake(self) -> List<Caterpillar> {
-  // They're just those that could still be raised, and have eaten or are of a missing breed.
+  // They're just those that could still be raised, and have eaten, are of a missing breed or fit the aim.
   claim result.all_distinct(it => it.id)
   claim every one in result { @young.any(it => it.caterpillar == one) }
   claim every it in @young {
     worn = it.caterpillar.worn
     is_new = any breed: Breed { @would_gain(breed, worn) }
+    is_aim = any breed: Breed { @is_aiming_for(breed) and breed.fits(worn) }
     result.has(it.caterpillar)
-      == (not it.is_raised and can_walk(worn) and (it.smudged.size > 0 or is_new))
+      == (not it.is_raised and can_walk(worn) and (it.smudged.size > 0 or is_new or is_aim))
   }
 
   @young
     .filter(it => not it.is_raised and can_walk(it.caterpillar.worn))
-    .filter(it => not it.smudged.is_empty() or not @new_breeds(it.caterpillar.worn).is_empty())
+    .filter(it => {
+      worn = it.caterpillar.worn
+      not it.smudged.is_empty() or not @new_breeds(worn).is_empty() or @fits_aim(worn)
+    })
     .map(it => it.caterpillar)
 }
 

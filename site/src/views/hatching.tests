@@ -3,6 +3,7 @@ import ../gardens { open_garden }
 import ../rules/breeds { Breed }
 import ../rules/caterpillar { name_for }
 import ../rules/garden { with_young, with_young_pip }
+import ./aim { aim_for }
 import ./nursery { feed_pip, hatched }
 
 with test_tabs
@@ -39,6 +40,21 @@ test "hatching asks before it drops a new breed, though nobody has eaten" {
 test "there's no question about one that hasn't eaten, once the field guide has its breed" {
   tab = hatched()
   tab.click("Raise Pip")
+  hatch_again(tab)
+  expect tab.texts(css(".youngster h2")) == ["Bobbin", "Fig", "Juniper", "Nib"]
+}
+
+test "hatching asks about one whose advice is Raise, though the field guide has its breed" {
+  tab = hatched()
+  tab.click("Raise Pip")
+  aim_for(tab, "Spare Boots")
+  hatch_again(tab)
+  expect tab.is_visible("Leave Quince behind?") and mentioned(tab) == ["Quince"]
+  expect not question(tab).contains("field guide")
+  tab.click("Back to the nursery")
+
+  // Quince has a chance of a lamp, but its advice is a leaf.
+  aim_for(tab, each("Unicorn", "Night Light"))
   hatch_again(tab)
   expect tab.texts(css(".youngster h2")) == ["Bobbin", "Fig", "Juniper", "Nib"]
 }
