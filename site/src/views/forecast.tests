@@ -97,3 +97,30 @@ fn leaves_on_card(tab: BrowserTab) -> List<(F64, F64)> {
   card = tab.bounding_box(of_pip(""))
   tab.bounding_boxes(of_pip(".leaf")).map(it => (it.x - card.x, it.y - card.y))
 }
+
+// Returns the chances of the mother's two new strands, of the father's, and then of the brood.
+fn pair(tab: BrowserTab) -> Text {
+  ["Mother", "Father"]
+      .flat_map(seat => ["gold", "teal"].map(color => "[aria-label={seat}] .{color}"))
+      .flat_map(place => tab.texts(css("{place} .chance")))
+      .join(", ")
+    + "; {tab.texts(css(".brood .chance")).join(", ")}"
+}
+
+test "the new strands and the brood show their chances, which follow the knots" {
+  tab = open_tab("/")
+  aim_for(tab, "Unicorn")
+  expect pair(tab) == "50%, no chance, no chance, no chance; 50%"
+  tab.click("Cross Burdock's strands after gene 5")
+  expect pair(tab) == "no chance, no chance, no chance, no chance; no chance"
+
+  aim_for(tab, "Paddler")
+  expect pair(tab) == "50%, no chance, no chance, no chance; 50%"
+  tab.click("Cross Sorrel's strands after gene 3")
+  expect pair(tab) == "50%, no chance, 50%, no chance; 75%"
+  for _ in 0..2 { tab.click("Slide Sorrel's strand left") }
+  expect pair(tab) == "50%, no chance, no chance, 50%; 75%"
+
+  tab.click("Hatch their brood")
+  expect nursery(tab) == ["50%, Cress", "no chance", "no chance", "50%, Cress"]
+}

@@ -5,6 +5,8 @@ import ../rules/anatomy { pitch }
 import ../rules/breeding { Lineup }
 import ../rules/garden { Seat }
 import ../rules/gene { Gene }
+import ../rules/prospects { brood_chance, hatchling_chance }
+import ./forecast { Forecast }
 import ./hatching
 import ./portrait { Features, describe }
 import ./slider { StrandSlider }
@@ -19,8 +21,17 @@ pub view Pairing() {
       <Icon name={icons.egg}/>"Hatch their brood"
     </button>
   </div>
+  if game.aim is not none { <BroodAdvice/> }
   <div class="two-up">
     for seat in Seat.all { <Parent seat={seat} lineup={game.garden.lineup(seat)}/> }
+  </div>
+}
+
+view BroodAdvice() {
+  chance = brood_chance(game.garden.lineup(:mother), game.garden.lineup(:father), game.wanted)
+
+  <div class="brood paper">
+    <div role="status"><Forecast chance={chance} scope=" in at least one of the four young"/></div>
   </div>
 }
 
@@ -82,5 +93,8 @@ view Outcome(strand: [Gene], room: Int) {
     <Thread genes={strand.size}/>
     <Tiles strand={strand}/>
   </svg>
-  <Features strand={strand}/>
+  <div class="notes">
+    <Features strand={strand}/>
+    <Forecast chance={hatchling_chance(strand, game.wanted)}/>
+  </div>
 }
