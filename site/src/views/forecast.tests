@@ -1,8 +1,9 @@
 // The chances and the advice, read back from each screen that shows them.
+import json
 import test_tabs { BrowserTab, css, open_tab }
 import ../gardens { open_garden }
 import ../rules/dice { loaded }
-import ../rules/garden { Garden, with_young_pip }
+import ../rules/garden { Garden, Seat, with_mother_pip, with_young_pip }
 import ./aim { aim_for }
 import ./nursery { feed_pip, hatched, of_pip }
 
@@ -123,4 +124,45 @@ test "the new strands and the brood show their chances, which follow the knots" 
 
   tab.click("Hatch their brood")
   expect nursery(tab) == ["50%, Cress", "no chance", "no chance", "50%, Cress"]
+}
+
+fn best_knot(seat: Str) -> Text { css("[aria-label={seat}] header button", text: "Best knot") }
+
+// Returns each parent's name and knot, as they're saved.
+fn seated(tab: BrowserTab) -> List<Text> {
+  garden = json.try_decode<Garden>(tab.stored(:local, "garden") else "") else panic("no save")
+  Seat.all.map(seat => {
+    lineup = garden.lineup(seat)
+    at = lineup.crossing else return "{lineup.parent.name} whole"
+    "{lineup.parent.name} ({at.top}, {at.bottom})"
+  })
+}
+
+test "Best knot moves just that parent's strands, and is off if it has no chance" {
+  tab = open_tab("/")
+  expect tab.count(best_knot("Mother")) == 0
+  aim_for(tab, "Unicorn")
+  expect tab.is_disabled(best_knot("Father"))
+  tab.click(best_knot("Mother"))
+  expect seated(tab) == ["Burdock (1, 2)", "Sorrel (6, 5)"]
+
+  aim_for(tab, "Night Light")
+  expect tab.is_disabled(best_knot("Mother"))
+  tab.click(best_knot("Father"))
+  expect seated(tab) == ["Burdock (1, 2)", "Sorrel (5, 6)"]
+}
+
+test "the best knot can give up one youngster, to make the other likelier than both were" {
+  tab = open_garden(with_mother_pip("z.LL. w.L. sL", "z.LL. w.L. sL"))
+  aim_for(tab, "Unicorn")
+  expect pair(tab) == "50%, 50%, no chance, no chance; 75%"
+  tab.click(best_knot("Mother"))
+  expect seated(tab)[0] == "Pip (1, 2)" and pair(tab) == "no chance, 77%, no chance, no chance; 77%"
+}
+
+test "strands that can't cross have the chances of being passed on whole, and no best knot" {
+  tab = open_garden(with_mother_pip("zLP wPL sL", "z.. w.P sP"))
+  aim_for(tab, "Unicorn")
+  expect pair(tab) == "certain, no chance, no chance, no chance; certain"
+  expect tab.is_disabled(best_knot("Mother"))
 }

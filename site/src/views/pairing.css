@@ -9,5 +9,5 @@ h2 small { font-size: 0.95rem; font-style: italic; font-weight: 400 }
 .ledger { font-size: 0.85rem; color: var(--muted-foreground) }
 .gold { --thread: var(--gold) }
 .teal { --thread: var(--teal) }
-.notes, .brood { display: flex; flex-wrap: wrap; align-items: center; justify-content: space-between; gap: 4px 12px }
+header, .notes, .brood { display: flex; flex-wrap: wrap; align-items: center; justify-content: space-between; gap: 4px 12px }
 .brood { margin-bottom: 12px; padding: 8px 16px; --forecast-size: 1rem }

@@ -3,9 +3,10 @@ import icons { Icon }
 import ../game
 import ../rules/anatomy { pitch }
 import ../rules/breeding { Lineup }
+import ../rules/caterpillar { Caterpillar }
 import ../rules/garden { Seat }
 import ../rules/gene { Gene }
-import ../rules/prospects { brood_chance, hatchling_chance }
+import ../rules/prospects { brood_chance, hatchling_chance, prospect }
 import ./forecast { Forecast }
 import ./hatching
 import ./portrait { Features, describe }
@@ -40,7 +41,10 @@ view Parent(seat: Seat, lineup: Lineup) {
   room = max(11, max(gold.size, teal.size))
 
   <section class="parent paper" aria-label={seat.label}>
-    <h2>{lineup.parent.name} " " <small class="muted">"the {seat.name}"</small></h2>
+    <header>
+      <h2>{lineup.parent.name} " " <small class="muted">"the {seat.name}"</small></h2>
+      if game.aim is not none { <BestKnot seat={seat} parent={lineup.parent}/> }
+    </header>
     <StrandSlider key={lineup.parent.id} lineup={lineup} on.cross={game.cross_at(seat, value)}/>
     <div class="nudges">
       <Nudge seat={seat} lineup={lineup} direction={-1}/>
@@ -55,6 +59,18 @@ view Parent(seat: Seat, lineup: Lineup) {
       <div class="teal"><Outcome strand={teal} room={room}/></div>
     </div>
   </section>
+}
+
+view BestKnot(seat: Seat, parent: Caterpillar) {
+  live best = prospect(parent, game.wanted)
+
+  <button
+    class="small"
+    disabled={@best.knot is none or @best.chance == 0}
+    on.click={if @best.knot is some(at) { game.cross_at(seat, at) }}
+  >
+    <Icon name={icons.star}/>"Best knot"
+  </button>
 }
 
 fn slip_text(lineup: Lineup) -> Text {
