@@ -4,7 +4,7 @@ import ../game
 import ../rules/caterpillar { Caterpillar }
 import ../rules/garden { Seat }
 import ../screens
-import ./portrait { Features, Portrait }
+import ./portrait { CarriedStrand, Features, Portrait }
 
 pub view Branch() {
   <aside class="branch" aria-labelledby="branch-title">
@@ -29,6 +29,10 @@ view Adult(adult: Caterpillar) {
       <Seats adult={adult}/>
     </header>
     <Portrait strand={adult.worn} room={11}/>
+    <figure class="carries">
+      <figcaption>"carried"</figcaption>
+      <CarriedStrand strand={adult.carried} room={11}/>
+    </figure>
     <footer>
       <Features strand={adult.worn}/>
       <DiagramButton subject={adult}/>

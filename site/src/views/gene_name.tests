@@ -76,7 +76,8 @@ test "wherever there are tiles, a tap or a click shows the whole name and makes 
     ("Nursery", ".youngster:nth-child(4)"),
     ("Strands", "[data-strand=worn]"),
     ("Strands", "[data-strand=carried]"),
-    ("Night trail", ".adult:first-child"),
+    ("Night trail", ".adult:first-child .portrait"),
+    ("Night trail", ".adult:first-child .carries"),
     ("Field guide", ".plate[aria-label='Spare Boots']"),
     ("How it works", "dialog"),
   )
@@ -138,7 +139,7 @@ test "a finger gets the tile or the knot that it's on, though they lie close tog
 test "a name goes at a click anywhere, or at a change of screen by the keyboard" {
   tab = open_tab("/")
   tab.resize(1800, 1200)
-  tab.click(tile("[aria-label=Teasel]", 2))
+  tab.click(tile("[aria-label=Teasel] .portrait", 2))
   tab.hover("How it works")
   wait(1m)
   expect names_shown(tab) == ["front legs"]

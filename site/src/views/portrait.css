@@ -1,4 +1,4 @@
-.portrait { display: block; width: 100% }
+.portrait, .carried-strand { display: block; width: 100% }
 .highlight { fill: #ffe58a; opacity: 0.6 }
 .features { display: flex; flex-wrap: wrap; gap: 4px; margin: 0; padding: 0; list-style: none }
 .features li { margin: 0; padding: 1px 8px; border-radius: 1rem; font-size: 0.8rem; font-weight: 600 }

@@ -19,6 +19,22 @@ pub view Portrait(strand: [Gene], room: Int, highlight: Int? = none) {
   </svg>
 }
 
+// The strand that goes with a portrait, and that no body follows.
+pub view CarriedStrand(strand: [Gene], room: Int) {
+  live width = max(room, strand.size) * pitch + 100
+  live left = (strand.size * pitch - @width) / 2
+
+  <svg
+    class="carried-strand"
+    viewBox="{@left} -27 {@width} 54"
+    role="img"
+    aria-label="Carried strand. {describe(strand)}"
+  >
+    <Thread genes={strand.size}/>
+    <Tiles strand={strand}/>
+  </svg>
+}
+
 pub fn describe(strand: [Gene]) -> Text {
   "From head to tail: {strand.map(it => it.label()).join(", ")}"
 }

@@ -10,7 +10,7 @@ fn labels(strand: [Gene]) -> List<Text> { strand.map(it => it.label()) }
 
 fn expect_portrait(tab: BrowserTab, place: Str, strand: [Gene]) {
   expect genes_drawn(tab, "{place} .segment") == labels(strand)
-  expect genes_drawn(tab, "{place} .tile") == labels(strand)
+  expect genes_drawn(tab, "{place} .portrait .tile") == labels(strand)
   expect tab.name_of(css("{place} .portrait")) == "From head to tail: {labels(strand).join(", ")}"
 }
 
@@ -27,6 +27,8 @@ test "on every screen, a body follows the strand that its caterpillar wears" {
 
   longest = garden.lineup(:mother).parent
   expect_portrait(tab, ".adult[aria-label='{longest.name}']", longest.worn)
+  expect genes_drawn(tab, ".adult[aria-label='{longest.name}'] .carries .tile")
+    == labels(longest.carried)
 
   tab.click("Nursery")
   for youngster in garden.young {
@@ -55,6 +57,7 @@ test "no frame cuts off a segment of the longest caterpillar" {
   name = garden.lineup(:mother).parent.name
   tab = open_garden(garden)
   expect all_fit(tab, ".adult[aria-label='{name}'] .portrait", ":is(.segment, .tile)")
+  expect all_fit(tab, ".adult[aria-label='{name}'] .carried-strand", ".tile")
   for color in ["gold", "teal"] {
     expect all_fit(tab, "[aria-label=Mother] .{color} svg", ".tile")
   }
