@@ -3,9 +3,11 @@ import storage
 import widgets/dialog
 import widgets/toasts
 import ./rules/aim { Aim }
+import ./rules/caterpillar { Caterpillar }
 import ./rules/dice
 import ./rules/garden { Garden, Seat }
 import ./rules/gene { Pattern }
+import ./rules/prospects
 import ./rules/trade { Crossing }
 
 const chewing_time = 500ms
@@ -15,6 +17,19 @@ pub live garden = @saved.value
 pub live aim = @garden.aim
 pub live wanted = @garden.wanted()
 pub live is_unreadable = @saved.is_unreadable
+
+// The ranking tries every knot of every adult, so it mustn't be worked out again after each move.
+// Stet notices by itself that a list is unchanged only up to some 500 long adults, so `adults` stays
+// the very same list for as long as it can.
+var known_adults: List<Caterpillar> = []
+pub live adults = if @known_adults == @garden.adults { @known_adults } else { @garden.adults }
+pub live ranking = prospects.ranking(@adults, @wanted)
+
+task remember_adults {
+  restart on @garden
+
+  if @known_adults != @garden.adults { @known_adults = @garden.adults }
+}
 
 // Makes a move on the garden that the player sees, and returns the move's result. If another tab
 // has saved a newer one, this shows that instead, and returns none.

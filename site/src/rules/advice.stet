@@ -1,5 +1,5 @@
 // A youngster's chance of becoming one of the wanted breeds, and how to feed it for that.
-import ./anatomy { Census }
+import ./anatomy { Census, Growths }
 import ./breeds { Breed }
 import ./chance { Chance, ways }
 import ./garden { appetite }
@@ -35,7 +35,7 @@ pub fn advice_for(strand: [Gene], room: Room, wanted: [Breed]) -> Advice? {
 fn is_wanted(census: Census, wanted: [Breed]) -> Bool { wanted.any(it => it.fits_census(census)) }
 
 // Counts the ways for `room` meals to go that end in success, with the best leaf at each.
-fn lucky_ways(census: Census, room: Room, wanted: [Breed]) -> Int {
+pub fn lucky_ways(census: Census, room: Room, wanted: [Breed]) -> Int {
   // No leaf gives legs back.
   if census.zigzag.legs == 0 or census.wave.legs == 0 or census.spot.legs == 0 { return 0 }
   if is_wanted(census, wanted) { return ways.pow(room) }
@@ -51,25 +51,15 @@ fn lucky_ways(census: Census, room: Room, wanted: [Breed]) -> Int {
 
 // The same, for a walker whose next meal is this leaf.
 fn lucky_ways_after(leaf: Pattern, census: Census, room: Room, wanted: [Breed]) -> Int {
-  (legs, buds) = (census.of(leaf).legs, census.of(leaf).buds)
-  var lucky = legs * lucky_ways(with_legs_smudged(census, leaf), room - 1, wanted)
+  Growths { legs, buds, parts } = census.of(leaf)
+  budded = census.replacing(leaf, Growths { legs: legs - 1, buds: buds + 1, parts })
+  var lucky = legs * lucky_ways(budded, room - 1, wanted)
   if buds > 0 {
-    lucky += buds * lucky_ways(with_bud_smudged(census, leaf), room - 1, wanted)
+    finished = census.replacing(leaf, Growths { legs, buds: buds - 1, parts: parts + 1 })
+    lucky += buds * lucky_ways(finished, room - 1, wanted)
   }
 
   lucky * (ways / (legs + buds))
-}
-
-fn with_legs_smudged(take census: Census, leaf: Pattern) -> Census {
-  census.of(leaf).legs -= 1
-  census.of(leaf).buds += 1
-  census
-}
-
-fn with_bud_smudged(take census: Census, leaf: Pattern) -> Census {
-  census.of(leaf).buds -= 1
-  census.of(leaf).parts += 1
-  census
 }
 
 fn as_chance(lucky: Int, meals: Room) -> Chance { chance.certain / ways.pow(meals) * lucky }

@@ -85,10 +85,18 @@ fn growths(strand: [Gene], pattern: Pattern) -> Growths {
   }
 }
 
-pub fn Census.of(self, pattern: Pattern) -> edit Growths {
+pub fn Census.of(self, pattern: Pattern) -> Growths {
   match pattern {
     :zigzag => @zigzag
     :wave => @wave
     :spot => @spot
+  }
+}
+
+pub fn Census.replacing(self, pattern: Pattern, changed: Growths) -> Census {
+  match pattern {
+    :zigzag => Census { ..self, zigzag: changed }
+    :wave => Census { ..self, wave: changed }
+    :spot => Census { ..self, spot: changed }
   }
 }

@@ -174,12 +174,14 @@ fn Garden.fits_aim(self, strand: [Gene]) -> Bool {
 }
 
 spec fn Garden.is_aiming_for(self, breed: Breed) -> Bool {
-  @aim == some(:breed(breed)) or (@aim == some(:new_breed) and not @finds.any(it => it.breed == breed))
+  @aim == some(:breed(breed))
+    or (@aim == some(:new_breed) and not @finds.any(it => it.breed == breed))
 }
 
 // Lists the young that the player has to be asked about before a new brood takes their place.
 pub fn Garden.at_stake(self) -> List<Caterpillar> {
-  // They're just those that could still be raised, and have eaten, are of a missing breed or fit the aim.
+  // They're just those that could still be raised, and have eaten, are of a missing breed or fit
+  // the aim.
   claim result.all_distinct(it => it.id)
   claim every one in result { @young.any(it => it.caterpillar == one) }
   claim every it in @young {

@@ -111,3 +111,19 @@ test "over many generations, no repeat goes unmarked" {
 
   expect garden.adults.any(adult => adult.worn.size > 10)
 }
+
+// The branch has an adult for each of these, newest first, that both wears and carries it.
+pub fn with_adults(strands: [Text]) -> Garden {
+  var garden = Garden()
+  for genes in strands {
+    garden.hatch()
+    was = garden.young[0].caterpillar
+    garden.young[0] = Youngster {
+      caterpillar: Caterpillar { ..was, worn: all_wild(genes), carried: all_wild(genes) },
+    }
+
+    _ = garden.raise(was.id)
+  }
+
+  garden
+}

@@ -1,9 +1,10 @@
 // The chances of a brood that's yet to hatch, and the knots and parents that make them best.
-import ./advice { chance_for }
+import ./advice { chance_for, lucky_ways }
+import ./anatomy { Census }
 import ./breeding { Lineup }
 import ./breeds { Breed }
 import ./caterpillar { Caterpillar }
-import ./chance { Chance, either }
+import ./chance { Chance, certain, either, ways }
 import ./garden { appetite }
 import ./gene { Gene }
 import ./trade { Crossing, can_cross, crossings, trade }
@@ -15,7 +16,12 @@ pub fn hatchling_chance(strand: [Gene], wanted: [Breed]) -> Chance {
 
 // The chance that at least one of the two young that wear a parent's new strands succeeds.
 fn parent_chance(first: [Gene], second: [Gene], wanted: [Breed]) -> Chance {
-  either(hatchling_chance(first, wanted), hatchling_chance(second, wanted))
+  // `either` gives the same, but its division is too slow in a browser to do at every knot.
+  certain - unlucky_ways(first, wanted) * unlucky_ways(second, wanted)
+}
+
+fn unlucky_ways(strand: [Gene], wanted: [Breed]) -> i128 {
+  ways.pow(appetite) - lucky_ways(Census(strand), appetite, wanted)
 }
 
 // The chance that at least one of the four succeeds.
@@ -40,4 +46,9 @@ fn chance_at(adult: Caterpillar, knot: Crossing, wanted: [Breed]) -> Chance {
 
   (first, second) = trade(adult.worn, adult.carried, knot)
   parent_chance(first, second, wanted)
+}
+
+// Lists the adults at their best knots, best first, and equals in the order that they came in.
+pub fn ranking(adults: [Caterpillar], wanted: [Breed]) -> List<Prospect> {
+  adults.map(it => prospect(it, wanted)).sorted_by(it => -it.chance)
 }

@@ -1,9 +1,10 @@
 import random
 import ./advice { played_chance, random_strand }
-import ./chance { certain, odds }
+import ./chance { odds }
+import ./gene { Strand }
 import ./notation { strand }
 
-fn adult_with(worn: gene.Strand, carried: gene.Strand) -> Caterpillar {
+fn adult_with(worn: Strand, carried: Strand) -> Caterpillar {
   Caterpillar { id: 9, name: "Odd", worn, carried }
 }
 
@@ -39,4 +40,11 @@ test "the best knot agrees with trying each one, and playing out every meal" {
   }
 
   expect prospect(adult, wanted) == best
+}
+
+test "adults whose chances are shown alike are still ranked by the exact ones" {
+  (unlikely, less_likely) = (strand("zLLLLB wLLLLLB sLLLLLB"), strand("zLLLLLB wLLLLLB sLLLLLB"))
+  whole = strand("s.")
+  ranked = ranking([adult_with(less_likely, whole), adult_with(unlikely, whole)], [Breed.pilgrim])
+  expect ranked.map(it => it.chance) == [odds(1, 180), odds(1, 216)]
 }

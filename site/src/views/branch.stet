@@ -2,22 +2,31 @@
 import icons { Icon }
 import ../game
 import ../rules/caterpillar { Caterpillar }
+import ../rules/chance { Chance }
 import ../rules/garden { Seat }
 import ../screens
+import ./forecast { Forecast }
 import ./portrait { CarriedStrand, Features, Portrait }
 
 pub view Branch() {
+  // With nothing to aim for, there's no need to try anyone's knots.
+  live cards: List<(Caterpillar, Chance)> = if game.wanted.is_empty() {
+    game.adults.map(it => (it, 0))
+  } else {
+    game.ranking.map(it => (it.adult, it.chance))
+  }
+
   <aside class="branch" aria-labelledby="branch-title">
     <h2 id="branch-title">
       "On the branch " <small>{game.garden.adults.size.with_noun("adult", "adults")}</small>
     </h2>
     <div class="adults" tabindex="-1">
-      for adult in game.garden.adults { <Adult adult={adult}/> }
+      for (adult, chance) in @cards key adult.id { <Adult adult={adult} chance={chance}/> }
     </div>
   </aside>
 }
 
-view Adult(adult: Caterpillar) {
+view Adult(adult: Caterpillar, chance: Chance) {
   <article
     class="adult paper"
     class.chosen={game.garden.seat_of(adult.id) is not none}
@@ -28,6 +37,7 @@ view Adult(adult: Caterpillar) {
       <small class="muted">{adult.generation()}</small>
       <Seats adult={adult}/>
     </header>
+    <Forecast chance={chance} scope=" at its best knot"/>
     <Portrait strand={adult.worn} room={11}/>
     <figure class="carries">
       <figcaption>"carried"</figcaption>

@@ -3,7 +3,7 @@ import json
 import test_tabs { BrowserTab, css, open_tab }
 import ../gardens { open_garden }
 import ../rules/dice { loaded }
-import ../rules/garden { Garden, Seat, with_mother_pip, with_young_pip }
+import ../rules/garden { Garden, Seat, with_adults, with_mother_pip, with_young_pip }
 import ./aim { aim_for }
 import ./nursery { feed_pip, hatched, of_pip }
 
@@ -165,4 +165,43 @@ test "strands that can't cross have the chances of being passed on whole, and no
   aim_for(tab, "Unicorn")
   expect pair(tab) == "certain, no chance, no chance, no chance; certain"
   expect tab.is_disabled(best_knot("Mother"))
+}
+
+fn branch(tab: BrowserTab) -> Text {
+  chances = tab.texts(css(".adult .chance"))
+  names = tab.texts(css(".adult h3"))
+  List.filled_by(names.size, i => "{names[i]} {chances.get(i) else "-"}").join(", ")
+}
+
+test "the branch shows each adult's chance at its best knot, best first" {
+  tab = open_tab("/")
+  aim_for(tab, "Unicorn")
+  expect branch(tab) == "Burdock 50%, Teasel 50%, Sorrel no chance"
+  aim_for(tab, "Night Light")
+  expect branch(tab) == "Sorrel 50%, Teasel 50%, Burdock no chance"
+  aim_for(tab, "Stag")
+  expect branch(tab) == "Burdock no chance, Sorrel no chance, Teasel no chance"
+  aim_for(tab, "Nothing")
+  expect branch(tab) == "Burdock -, Sorrel -, Teasel -"
+}
+
+test "the branch follows who is on it, and what the field guide lacks" {
+  tab = hatched()
+  aim_for(tab, "Any new breed")
+  expect branch(tab) == "Burdock certain, Sorrel certain, Teasel certain"
+  tab.click("Raise Pip")
+  expect branch(tab) == "Pip 50%, Burdock 50%, Sorrel 50%, Teasel 50%"
+  tab.click("Let Pip go")
+  tab.click("Let go")
+  expect branch(tab) == "Burdock 50%, Sorrel 50%, Teasel 50%"
+}
+
+test "the branch goes by the strands, when another tab's garden has the same names" {
+  var (first, second) = (with_adults(["z.LL. w.L. sL"]), with_adults(["zL wL sL"]))
+  first.aim_for(:breed(:unicorn))
+  second.aim_for(:breed(:unicorn))
+  tab = open_garden(first)
+  expect branch(tab) == "Pip 77%, Burdock 50%, Teasel 50%, Sorrel no chance"
+  tab.store(:local, "garden", json.encode(second))
+  expect branch(tab) == "Burdock 50%, Teasel 50%, Pip no chance, Sorrel no chance"
 }

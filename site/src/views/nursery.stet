@@ -56,9 +56,7 @@ view Cot(youngster: Youngster) {
     <p class="news" role="status">{news(youngster)}</p>
     if game.aim is not none and not youngster.is_raised {
       <div class="outlook" role="status">
-        <Forecast
-          chance={chance_for(@child.worn, youngster.room(), game.wanted)}
-        />
+        <Forecast chance={chance_for(@child.worn, youngster.room(), game.wanted)}/>
         if @advice is some(step) {
           <p class="advice">"Advice: " <strong>{step_name(step)}</strong></p>
         }
