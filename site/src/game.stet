@@ -87,6 +87,8 @@ pub fn choose(seat: Seat, id: Size) {
 
 pub fn cross_at(seat: Seat, at: Crossing) { _ = play((edit it) => it.cross_at(seat, at)) }
 
+pub fn seat_best_pair() { _ = play((edit it) => it.seat_best_pair()) }
+
 // Returns false if the brood didn't hatch.
 pub fn hatch() -> Bool { play((edit it) => it.hatch()) is not none }
 

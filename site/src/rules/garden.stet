@@ -9,6 +9,7 @@ import ./caterpillar { Caterpillar, brood_size, egg_of, wild_caterpillar, wild_c
 import ./dice { Roll }
 import ./feeding { smudge }
 import ./gene { Gene, Pattern, Strand }
+import ./prospects { Prospect, ranking }
 import ./repeats { smudging_keeps_traces }
 import ./trade { Crossing }
 
@@ -148,6 +149,18 @@ pub fn Garden.cross_at(edit self, seat: Seat, at: Crossing) {
   claim if @lineup(seat).places().has(at) { @lineup(seat).crossing == at } else { self == old self }
 
   if seat == :mother { @mother.cross_at(at) } else { @father.cross_at(at) }
+}
+
+// Seats the two likeliest adults at their best knots, by the moves that a player makes by hand.
+pub fn Garden.seat_best_pair(edit self) {
+  [first, second, ..] = ranking(@adults, @wanted()) else panic("the wild three never leave")
+  @seat_at_best(:mother, first)
+  @seat_at_best(:father, second)
+}
+
+fn Garden.seat_at_best(edit self, seat: Seat, best: Prospect) {
+  @choose(seat, best.adult.id, 0)
+  if best.knot is some(at) { @cross_at(seat, at) }
 }
 
 pub fn Garden.aim_for(edit self, aim: Aim?) {

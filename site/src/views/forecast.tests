@@ -2,6 +2,7 @@
 import json
 import test_tabs { BrowserTab, css, open_tab }
 import ../gardens { open_garden }
+import ../rules/breeds { Breed }
 import ../rules/dice { loaded }
 import ../rules/garden { Garden, Seat, with_adults, with_mother_pip, with_young_pip }
 import ./aim { aim_for }
@@ -204,4 +205,69 @@ test "the branch goes by the strands, when another tab's garden has the same nam
   expect branch(tab) == "Pip 77%, Burdock 50%, Teasel 50%, Sorrel no chance"
   tab.store(:local, "garden", json.encode(second))
   expect branch(tab) == "Burdock 50%, Teasel 50%, Pip no chance, Sorrel no chance"
+}
+
+test "Best pair seats the first two at their best knots, in one move" {
+  tab = open_tab("/")
+  expect not tab.is_visible("Best pair")
+  aim_for(tab, "Unicorn")
+  seats: List<Text> =
+    each([], ["Father: Burdock"], ["Mother: Teasel", "Father: Burdock"], ["Mother: Teasel"])
+  for control in seats { tab.click(control) }
+  tab.click("Best pair")
+  expect seated(tab) == ["Burdock (1, 2)", "Teasel (1, 2)"]
+  expect pair(tab) == "no chance, 50%, no chance, 50%; 75%"
+}
+
+test "Best pair is off if no adult has a chance, and the page says that it takes longer" {
+  tab = open_tab("/")
+  aim_for(tab, "Unicorn")
+  expect tab.is_enabled("Best pair") and tab.count(css(".out-of-reach")) == 0
+  aim_for(tab, "Stag")
+  expect tab.is_disabled("Best pair")
+  expect tab.has_text(css(".out-of-reach"), "this takes more than one brood")
+}
+
+test "for any new breed, Best pair follows the field guide" {
+  tab = hatched()
+  aim_for(tab, "Any new breed")
+  tab.click("Raise Pip")
+  tab.click("The pair")
+  tab.click("Best pair")
+  expect seated(tab) == ["Pip (5, 3)", "Burdock (1, 2)"] and pair(tab).ends_with("; 75%")
+}
+
+test "a parent whose strands are best left straight is seated that way" {
+  tab = open_garden(with_adults(["z.LLL. w.L. sL", "z.LL. w.L. sL"]))
+  aim_for(tab, "Unicorn")
+  expect branch(tab) == "Pip 95%, Bobbin 77%, Burdock 50%, Teasel 50%, Sorrel no chance"
+  tab.click("Best pair")
+  expect seated(tab) == ["Pip (1, 1)", "Bobbin (1, 2)"]
+  expect pair(tab) == "77%, 77%, no chance, 77%; 98%"
+}
+
+test "Best pair can seat one that can't cross, and a partner that has no chance" {
+  tab = open_garden(with_mother_pip("zLPPP wPL sL", "s."))
+  for control in ["Mother: Teasel", "Father: Pip"] { tab.click(control) }
+  aim_for(tab, "Stag")
+  tab.click("Best pair")
+  expect seated(tab) == ["Pip whole", "Burdock (1, 1)"] and pair(tab).ends_with("; certain")
+}
+
+test "once the field guide is complete, no number of broods would bring a new breed" {
+  tab = open_garden(with_adults(Breed.all.map(it => Text(it.specimen))))
+  aim_for(tab, "Any new breed")
+  expect tab.is_disabled("Best pair") and pair(tab).ends_with("; no chance")
+  expect tab.texts(css(".out-of-reach"))
+    == ["Your field guide is complete, so there's no new breed to aim for."]
+  expect tab.texts(css(".adult .chance")) == List.filled(15, Text("no chance"))
+}
+
+test "a tab that's behind takes no advice" {
+  tab = open_tab("/")
+  aim_for(tab, "Unicorn")
+  newer = json.encode(with_adults(["zL wL sL"]))
+  tab.store(:local, "garden", newer, is_heard: false)
+  tab.click(each("Best pair", best_knot("Mother")))
+  expect tab.stored(:local, "garden") == newer
 }

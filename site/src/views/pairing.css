@@ -11,3 +11,4 @@ h2 small { font-size: 0.95rem; font-style: italic; font-weight: 400 }
 .teal { --thread: var(--teal) }
 header, .notes, .brood { display: flex; flex-wrap: wrap; align-items: center; justify-content: space-between; gap: 4px 12px }
 .brood { margin-bottom: 12px; padding: 8px 16px; --forecast-size: 1rem }
+.out-of-reach { flex-basis: 100%; font-size: 0.9rem }

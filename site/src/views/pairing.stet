@@ -30,9 +30,18 @@ pub view Pairing() {
 
 view BroodAdvice() {
   chance = brood_chance(game.garden.lineup(:mother), game.garden.lineup(:father), game.wanted)
+  is_in_reach = not game.wanted.is_empty() and game.ranking.any(it => it.chance > 0)
 
   <div class="brood paper">
     <div role="status"><Forecast chance={chance} scope=" in at least one of the four young"/></div>
+    <button disabled={not is_in_reach} on.click={game.seat_best_pair()}>
+      <Icon name={icons.star}/>"Best pair"
+    </button>
+    if game.wanted.is_empty() {
+      <p class="out-of-reach">"Your field guide is complete, so there's no new breed to aim for."</p>
+    } else if not is_in_reach {
+      <p class="out-of-reach">"No adult on the branch has a chance, so this takes more than one brood."</p>
+    }
   </div>
 }
 
