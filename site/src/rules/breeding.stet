@@ -4,7 +4,7 @@ import ./anatomy { pitch }
 import ./caterpillar { Birth, Caterpillar, brood_size, egg_of, name_for, wild_count }
 import ./gene { Gene, Strand }
 import ./repeats { is_traced, mark_repeats, marking_traces }
-import ./trade { Crossing, can_cross, crossings, is_spliced }
+import ./trade { Crossing, can_cross, crossings, is_match, is_spliced }
 
 // A parent, and the place where its strands are about to cross. That's none only if they can't
 // cross anywhere, and then they're passed on whole.
@@ -71,6 +71,23 @@ pub fn Lineup.next(self, direction: Int) -> Crossing? {
 
   now = try @crossing
   @places().filter(at => (at.slip() - now.slip()) * direction > 0).min_by(at => distance(at, now))
+}
+
+pub type Obstacle = no_match | too_long
+
+// Says why the strands can't slip any further in that direction, or returns none if they can.
+pub fn Lineup.obstacle(self, direction: Int) -> Obstacle? {
+  if @next(direction) is not none { return none }
+  for top in 0..@parent.worn.size {
+    for bottom in 0..@parent.carried.size {
+      at = Crossing { top, bottom }
+      if (at.slip() - @slip()) * direction > 0 and is_match(@parent.worn, @parent.carried, at) {
+        return :too_long
+      }
+    }
+  }
+
+  :no_match
 }
 
 fn distance(a: Crossing, b: Crossing) -> (Int, Int) {

@@ -40,6 +40,18 @@ pub fn can_cross(top: [Gene], bottom: [Gene], at: Crossing) -> Bool {
   ahead + behind <= tolerance
 }
 
+// Whether the genes would allow a crossing there, however long the new strands would be.
+pub fn is_match(top: [Gene], bottom: [Gene], at: Crossing) -> Bool {
+  claim result == neighbors_match(top, bottom, at)
+
+  0 < at.top < top.size
+    and 0 < at.bottom < bottom.size
+    and can_cross(top[at.top - 1..=at.top], bottom[at.bottom - 1..=at.bottom], Crossing {
+      top: 1,
+      bottom: 1,
+    })
+}
+
 // Lists every place where the strands can cross, from head to tail.
 pub fn crossings(top: [Gene], bottom: [Gene]) -> List<Crossing> {
   claim every at in result { can_cross(top, bottom, at) }

@@ -5,7 +5,7 @@ import ../rules/anatomy { pitch }
 import ../rules/breeding { Lineup }
 import ../rules/caterpillar { Caterpillar }
 import ../rules/garden { Seat }
-import ../rules/gene { Gene }
+import ../rules/gene { Gene, max_genes }
 import ../rules/prospects { brood_chance, hatchling_chance, prospect }
 import ./forecast { Forecast }
 import ./hatching
@@ -38,9 +38,13 @@ view BroodAdvice() {
       <Icon name={icons.star}/>"Best pair"
     </button>
     if game.wanted.is_empty() {
-      <p class="out-of-reach">"Your field guide is complete, so there's no new breed to aim for."</p>
+      <p class="out-of-reach">
+        "Your field guide is complete, so there's no new breed to aim for."
+      </p>
     } else if not is_in_reach {
-      <p class="out-of-reach">"No adult on the branch has a chance, so this takes more than one brood."</p>
+      <p class="out-of-reach">
+        "No adult on the branch has a chance, so this takes more than one brood."
+      </p>
     }
   </div>
 }
@@ -59,6 +63,7 @@ view Parent(seat: Seat, lineup: Lineup) {
       <Nudge seat={seat} lineup={lineup} direction={-1}/>
       <p class="slip" role="status">{slip_text(lineup)}</p>
       <Nudge seat={seat} lineup={lineup} direction={1}/>
+      <p class="why" role="status">{obstacle_text(lineup)}</p>
     </div>
     <div class="outcomes">
       <p class="ledger">
@@ -92,6 +97,29 @@ fn slip_text(lineup: Lineup) -> Text {
     "Straight, with nowhere to slip"
   } else {
     "Lined up straight"
+  }
+}
+
+// Says why an arrow is off, or why both are.
+fn obstacle_text(lineup: Lineup) -> Text {
+  (left, right) = (lineup.obstacle(-1), lineup.obstacle(1))
+  if left is none and right is none { return "" }
+  place = if lineup.crossing is none {
+    ""
+  } else if right is none {
+    " further left"
+  } else if left is none {
+    " further right"
+  } else if lineup.slip() == 0 {
+    " out of line"
+  } else {
+    " at any other slip"
+  }
+
+  if left is some(:too_long) or right is some(:too_long) {
+    "The only matches{place} would pass the limit of {max_genes} genes."
+  } else {
+    "No genes match{place}."
   }
 }
 

@@ -112,3 +112,39 @@ test "strands that match nowhere have no knot, and are shown passing on whole" {
   expect drawn(tab, "[aria-label=Mother] .teal .tile")
     == "bare zigzag, bare zigzag, bare wave, paddle, lamp"
 }
+
+test "strands that can't slip or can't cross say why" {
+  longest = "zLLLLLL wLLLLLL sLLLLLL"
+  (worn, carried, state, why) = each(
+    (
+      longest,
+      longest,
+      "Straight, with nowhere to slip",
+      "The only matches out of line would pass the limit of 18 genes.",
+    ),
+    ("zL wL sL", "zL wL sL", "Straight, with nowhere to slip", "No genes match out of line."),
+    ("zL wL sL", "zPPL wL", "Slipped by 2 genes", "No genes match at any other slip."),
+    ("zLP wPL sL", "z.. w.P sP", "They can't cross, so there's no trade", "No genes match."),
+    (
+      longest,
+      "zPPPPPPPL wL",
+      "They can't cross, so there's no trade",
+      "The only matches would pass the limit of 18 genes.",
+    ),
+  )
+  tab = open_garden(with_mother_pip(worn, carried))
+  expect mother(tab, ".slip") == [state] and mother(tab, ".why") == [why]
+}
+
+test "strands that can slip only one way say what stops them going the other" {
+  tab = open_tab("/")
+  expect mother(tab, ".why") == ["No genes match further right."]
+  tab.click("Slide Burdock's strand left")
+  expect mother(tab, ".why").join("") == ""
+  tab.click("Slide Burdock's strand left")
+  expect mother(tab, ".why") == ["No genes match further left."]
+
+  other = open_garden(with_mother_pip("zLLLLLL wLLLLLL sLLLLLL", "zLLLL wL sL"))
+  expect mother(other, ".why")
+    == ["The only matches further left would pass the limit of 18 genes."]
+}
