@@ -43,6 +43,16 @@ pub fn with_mother_pip(worn: Str, carried: Str) -> Garden {
   garden
 }
 
+// The mother is Pip, unfed, and carries the same strand that it wears.
+pub fn with_mother_twice_pip() -> Garden {
+  var garden = first_brood()
+  was = garden.young[0].caterpillar
+  garden.young[0] = Youngster { caterpillar: Caterpillar { ..was, carried: was.worn } }
+  _ = garden.raise(pip)
+  garden.choose(:mother, pip, 0)
+  garden
+}
+
 // In a garden, no two genes on a strand have the same past.
 fn all_wild(text: Str) -> Strand {
   genes = notation.strand(text)

@@ -7,14 +7,15 @@ import ./portrait { describe }
 import ./strand { Thread, Tiles }
 
 const label_width = 230
-const row_height = 36
+const lane_height = 18
+const era_gap = 8
+const corner = 10
 const tile_bottom = 23
 
 pub view RepeatTree(strand: [Gene], room: Int, shows_body: Bool) {
-  found = repeats(strand)
-  rows = row_labels(found)
+  eras = eras_of(repeats(strand))
   top = if shows_body { -178 } else { -32 }
-  bottom = row_y(rows.size) - 14
+  bottom = (eras.last()?.bottom() else tile_bottom) + 22
 
   <svg
     viewBox="{-label_width} {top} {label_width + room * pitch + 110} {bottom - top + 8}"
@@ -24,10 +25,10 @@ pub view RepeatTree(strand: [Gene], room: Int, shows_body: Bool) {
     if shows_body {
       <g transform="translate(0 -88)"><Perch genes={strand.size}/><Body strand={strand}/></g>
     }
-    for row, label in rows key row {
-      <g class="era" transform="translate(0 {row_y(row)})">
-        <text y="5">{label}</text>
-        <path d="M12 0H{strand.size * pitch + 26}"/>
+    for era in eras {
+      <g class="era">
+        <text y={era.top + era.height() / 2 + 5}>{era.label}</text>
+        <rect x="12" y={era.top} width={strand.size * pitch + 14} height={era.height()} rx="10"/>
       </g>
     }
     for at, gene in strand key at {
@@ -35,36 +36,49 @@ pub view RepeatTree(strand: [Gene], room: Int, shows_body: Bool) {
         <path class="original" d="M{column_x(at)} {tile_bottom}V{bottom}"/>
       }
     }
-    for repeat in found {
-      <Offshoot repeat={repeat} row={rows.find(origin_label(repeat.origin)) else panic("no row")}/>
+    for era in eras {
+      for lane, repeat in era.repeats {
+        <Offshoot repeat={repeat} y={era.top + (lane + 1) * lane_height}/>
+      }
     }
     <Thread genes={strand.size}/>
     <Tiles strand={strand}/>
   </svg>
 }
 
-view Offshoot(repeat: Repeat, row: Int) {
-  (x, y) = (column_x(repeat.at), row_y(row))
-  root_x = column_x(repeat.source else repeat.at)
+view Offshoot(repeat: Repeat, y: Int) {
+  (x, root_x) = (column_x(repeat.at), column_x(repeat.source else repeat.at))
+  turn_x = x + (root_x - x).clamp(-corner, corner)
 
   <g class="offshoot" class.wild={repeat.origin is :wild(_)} class.parted={repeat.source is none}>
-    <path d="M{x} {tile_bottom}V{y - 26}Q{x} {y} {root_x} {y}"/>
+    <path d="M{x} {tile_bottom}V{y - corner}Q{x} {y} {turn_x} {y}L{root_x} {y}"/>
     <circle cx={root_x} cy={y} r="6"/>
   </g>
 }
 
 fn column_x(at: Int) -> Int { (at + 1) * pitch }
-fn row_y(row: Int) -> Int { tile_bottom + (row + 1) * row_height }
 
-// Time runs upward, so the newest row comes first.
-fn row_labels(found: [Repeat]) -> List<Text> {
-  var labels = List<Text>()
+// The band for the repeats that began together. Each has a lane of its own there, so that no line
+// runs along another, or through another's dot.
+data Era { key label: Text, top: Int, repeats: List<Repeat> }
+
+fn Era.height(self) -> Int { (@repeats.size + 1) * lane_height }
+fn Era.bottom(self) -> Int { @top + @height() }
+
+// Time runs upward, so the newest comes first.
+fn eras_of(found: [Repeat]) -> List<Era> {
+  var groups = Map<Text, List<Repeat>>()
   for repeat in found.sorted_by(it => if it.origin is :slip(brood, _) { -brood } else { 0 }) {
-    label = origin_label(repeat.origin)
-    if not labels.has(label) { labels.push(label) }
+    groups.get_or_insert(origin_label(repeat.origin), []).push(repeat)
   }
 
-  labels
+  var eras = List<Era>()
+  for label, together in groups {
+    top = (eras.last()?.bottom() else tile_bottom) + era_gap
+    eras.push(Era { label, top, repeats: together })
+  }
+
+  eras
 }
 
 fn origin_label(origin: Origin) -> Text {
