@@ -41,7 +41,7 @@ view Adult(adult: Caterpillar, chance: Chance) {
     <Portrait strand={adult.worn} room={11}/>
     <figure class="carries">
       <figcaption>"carried"</figcaption>
-      <CarriedStrand strand={adult.carried} room={11}/>
+      <CarriedStrand strand={adult.carried} room={max(11, adult.worn.size)}/>
     </figure>
     <footer>
       <Features strand={adult.worn}/>
