@@ -14,3 +14,8 @@ h2 small { font-size: 0.95rem; font-style: italic; font-weight: 400 }
 header, .notes, .brood { display: flex; flex-wrap: wrap; align-items: center; justify-content: space-between; gap: 4px 12px }
 .brood { margin-bottom: 12px; padding: 8px 16px; --forecast-size: 1rem }
 .out-of-reach { flex-basis: 100%; font-size: 0.9rem }
+
+/* A long parent gets a whole row, and so does its partner, which mustn't swell to fill it. */
+.two-up.stacked { grid-template-columns: minmax(0, 1fr) }
+.stacked :global(.slider) { max-width: var(--natural-width); margin-inline: auto }
+.stacked .outcomes svg { max-width: var(--natural-width) }

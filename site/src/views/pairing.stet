@@ -10,7 +10,7 @@ import ../rules/prospects { brood_chance, hatchling_chance, prospect }
 import ./forecast { Forecast }
 import ./hatching
 import ./portrait { Features, describe }
-import ./slider { StrandSlider }
+import ./slider { StrandSlider, needs_whole_row }
 import ./strand { Thread, Tiles }
 
 pub view Pairing() {
@@ -23,7 +23,10 @@ pub view Pairing() {
     </button>
   </div>
   if game.aim is not none { <BroodAdvice/> }
-  <div class="two-up">
+  <div
+    class="two-up"
+    class.stacked={Seat.all.any(seat => needs_whole_row(game.garden.lineup(seat)))}
+  >
     for seat in Seat.all { <Parent seat={seat} lineup={game.garden.lineup(seat)}/> }
   </div>
 }
@@ -140,6 +143,7 @@ view Nudge(seat: Seat, lineup: Lineup, direction: Int) {
 view Outcome(strand: [Gene], room: Int) {
   <svg
     viewBox="12 -27 {room * pitch + 20} 54"
+    style.--natural-width="{room * pitch + 20}px"
     role="img"
     aria-label="New strand. {describe(strand)}"
   >

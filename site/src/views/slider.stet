@@ -10,6 +10,7 @@ import ./strand { Thread, Tiles }
 const worn_y = 88
 const knot_y = 132
 const carried_y = 176
+const margins = 110
 
 // `pulled` is how far the pointer has moved, in the drawing's units.
 data Drag { press: Press, start_x: F64, pulled: F64 = 0.0 }
@@ -37,6 +38,7 @@ pub view StrandSlider(lineup: Lineup, on.cross: Crossing) {
     class="slider"
     class.dragging={@drag is not none}
     viewBox="{@frame.left} -88 {@frame.width} 296"
+    style.--natural-width="{@frame.width}px"
     role="group"
     aria-label="{lineup.parent.name}'s strands"
     on.pointermove={follow(event)}
@@ -96,14 +98,25 @@ pub view StrandSlider(lineup: Lineup, on.cross: Crossing) {
 
 data Frame { left: Int, width: Int }
 
-// The frame has room for every possible slip, so that it holds still while a strand slides.
+// With room for any more genes than this, a tile would be under 24 pixels in a window of 1280.
+const widest_frame = 21
+
+// The frame has room for every possible slip, so that it holds still while a strand slides. If
+// that would make it too wide, it moves just as far as it must to keep both strands in sight.
 fn frame_for(lineup: Lineup) -> Frame {
   slips = lineup.places().map(it => it.slip())
   first = min(0, slips.min() else 0)
   last = max(lineup.parent.worn.size, lineup.parent.carried.size + (slips.max() else 0))
-  width = max(last - first, 9) * pitch + 110
-  Frame { left: ((first + last) * pitch - width) / 2, width }
+  width = (last - first).clamp(9, widest_frame) * pitch + margins
+  centered = ((first + last) * pitch - width) / 2
+
+  head_x = min(0, lineup.slip()) * pitch
+  tail_x = max(lineup.parent.worn.size, lineup.parent.carried.size + lineup.slip()) * pitch
+  Frame { left: centered.clamp(tail_x + margins / 2 - width, head_x - margins / 2), width }
 }
+
+// Whether its tiles would be too small to read, if it had to share a row with its partner.
+pub fn needs_whole_row(lineup: Lineup) -> Bool { frame_for(lineup).width > 12 * pitch + margins }
 
 fn cut_x(at: Crossing) -> Int { at.top * pitch + pitch / 2 }
 

@@ -127,3 +127,34 @@ test "a strand that's let go between two matches catches at the nearer, however 
   tab.pointer_up()
   expect tab.texts(css("{mother} .slip")) == [caught]
 }
+
+test "at 1280 wide, the tiles of a parent with 18 genes are 24 pixels or more, at every slip" {
+  set_time_limit(120s)
+  longest = "zLLLLLL wLLLLLL sLLLLLL"
+  (worn, carried) = each((longest, longest), (longest, "zLL wL sL"), ("zLL wL sL", longest))
+  tab = open_still(with_mother_pip(worn, carried))
+  tab.resize(1280, 800)
+  seat = each("Mother", "Father")
+  tab.click("{seat}: Pip")
+
+  card = "[aria-label={seat}]"
+  while tab.is_enabled("Slide Pip's strand left") { tab.click("Slide Pip's strand left") }
+  loop {
+    widths = tab.bounding_boxes(css("{card} .card-back")).map(it => it.width)
+    expect widths.size >= 44 and widths.all(it => it >= 24.0)
+    expect all_fit(tab, "{card} .slider", ":is(.segment, .head, .tile, text)")
+    if tab.is_disabled("Slide Pip's strand right") { break }
+    tab.click("Slide Pip's strand right")
+  }
+}
+
+test "short parents stay side by side, and the worn strand holds still as the other slides" {
+  tab = open_still(Garden())
+  tab.resize(1280, 800)
+  expect tab.bounding_box(css(mother)).y == tab.bounding_box(css("[aria-label=Father]")).y
+  before = middles(tab, "{mother} .worn .swatch")
+  for _ in 0..2 {
+    tab.click("Slide Burdock's strand left")
+    expect middles(tab, "{mother} .worn .swatch") == before
+  }
+}
