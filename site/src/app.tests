@@ -8,6 +8,8 @@ test "the help opens and closes" {
   tab = open_tab("/")
   tab.click("How it works")
   expect tab.count(css("dialog .segment")) == 12
+  expect tab.texts(css("dialog p strong"))[4..]
+    == ["Aims.", "Chances.", "Advice.", "Best knot and Best pair."]
   tab.press("escape")
   expect tab.count(css("dialog")) == 0
 }
@@ -82,6 +84,7 @@ test "a save whose strands cross where they don't match is refused" {
 test "every screen fits a phone" {
   tab = open_late_game()
   tab.resize(360, 740)
+  tab.type("Aim for", each("Nothing", "Any new breed", "Chandelier"))
   for screen in Screen.all {
     tab.click(screen.label)
     expect not tab.overflows_horizontally(css("html"))

@@ -26,15 +26,31 @@ pub view Help(on.close) {
     </p>
     <p>
       <strong>"Slips. "</strong>
-      "A caterpillar wears one strand and carries another. They can cross where the genes on each side of the knot face genes of their own pattern, at most {tolerance} shades off in all. Repeats let that happen out of line, so one new strand gains what the other loses. A strand holds up to {max_genes} genes."
+      "A caterpillar wears one strand and carries another. They can cross where the genes on each side of the knot face genes of their own pattern, at most {tolerance} shades off in all. Repeats let that happen out of line, so one new strand gains what the other loses. A strand holds up to {max_genes} genes. When an arrow is off, the line under it says whether no genes match there or a strand would be too long."
     </p>
     <p>
       <strong>"Broods. "</strong>
-      "Each of the four young wears a new strand from one parent, and carries one from the other."
+      "Each of the four young wears a new strand from one parent, and carries one from the other. A card on the branch shows both, and in a strand diagram each repeat has a line to a dot of its own."
     </p>
     <p>
       <strong>"Leaves. "</strong>
       "A youngster can eat {appetite}. Each darkens one pair of legs or one bud by a shade, and its own young inherit that. The risk on a leaf is the chance that it takes a needed pair."
+    </p>
+    <p>
+      <strong>"Aims. "</strong>
+      "Aim for a breed, or for any that your field guide lacks, and the page advises you one brood ahead. The aim is saved with your garden, and changes nothing in it."
+    </p>
+    <p>
+      <strong>"Chances. "</strong>
+      "A youngster's chance is how likely it is to end up fit to raise as your aim, if you choose each leaf well after seeing the last meal, and stop when it fits. Each new strand shows the chance of the one that would wear it, and the brood shows the chance that at least one of the four succeeds. Chances are compared exactly, and shown rounded down."
+    </p>
+    <p>
+      <strong>"Advice. "</strong>
+      "The button marked Best is Raise if a youngster fits your aim now, and otherwise its best leaf. Among equals, that's the one that needs the fewest meals, and then the leftmost. One with no chance gets no advice. Hatching asks before it leaves behind one that you're advised to raise."
+    </p>
+    <p>
+      <strong>"Best knot and Best pair. "</strong>
+      "A parent's best knot makes it likeliest that at least one of the two young that wear its strands succeeds. Among equals, it's the smallest slip, and then the nearest to the head. Strands that can't cross count as passed on whole. The branch shows each adult's chance there, best first, and Best pair seats the first two at their best knots. If none has a chance, your aim takes more than one brood."
     </p>
     <p class="muted">
       "The caterpillars are invented, but the slip is real. It's called unequal crossing over, and copied genes are how you came to tell red from green."
