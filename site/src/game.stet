@@ -19,8 +19,8 @@ pub live wanted = @garden.wanted()
 pub live is_unreadable = @saved.is_unreadable
 
 // The ranking tries every knot of every adult, so it mustn't be worked out again after each move.
-// Stet notices by itself that a list is unchanged only up to some 500 long adults, so `adults` stays
-// the very same list for as long as it can.
+// Stet notices by itself that a list is unchanged only up to some 500 long adults, so `adults`
+// stays the very same list for as long as it can.
 var known_adults: List<Caterpillar> = []
 pub live adults = if @known_adults == @garden.adults { @known_adults } else { @garden.adults }
 pub live ranking = prospects.ranking(@adults, @wanted)

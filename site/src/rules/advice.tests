@@ -3,7 +3,7 @@ import ./anatomy { can_walk }
 import ./chance { certain, odds }
 import ./dice { loaded }
 import ./feeding { smudge, targets }
-import ./gene { Form, Strand }
+import ./gene { Form, Gene, Strand }
 import ./notation { spell, strand }
 
 fn forecast(text: Str, room: Room, breed: Breed) -> (Chance, Advice?) {

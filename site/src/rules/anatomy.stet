@@ -100,3 +100,5 @@ pub fn Census.replacing(self, pattern: Pattern, changed: Growths) -> Census {
     :spot => Census { ..self, spot: changed }
   }
 }
+
+pub fn Census.can_walk(self) -> Bool { @zigzag.legs > 0 and @wave.legs > 0 and @spot.legs > 0 }

@@ -4,7 +4,7 @@ import ./anatomy { pitch }
 import ./caterpillar { Birth, Caterpillar, brood_size, egg_of, name_for, wild_count }
 import ./gene { Gene, Strand }
 import ./repeats { is_traced, mark_repeats, marking_traces }
-import ./trade { Crossing, can_cross, crossings, is_match, is_spliced }
+import ./trade { Crossing, can_cross, crossings, is_match, is_spliced, neighbors_match }
 
 // A parent, and the place where its strands are about to cross. That's none only if they can't
 // cross anywhere, and then they're passed on whole.
@@ -77,11 +77,26 @@ pub type Obstacle = no_match | too_long
 
 // Says why the strands can't slip any further in that direction, or returns none if they can.
 pub fn Lineup.obstacle(self, direction: Int) -> Obstacle? {
+  spec worn = @parent.worn
+  spec carried = @parent.carried
+  claim (result is none) == any at in @places() { (at.slip() - @slip()) * direction > 0 }
+  claim if result is some(reason) {
+    (reason == :too_long) == any at: Crossing {
+      (at.slip() - @slip()) * direction > 0 and neighbors_match(worn, carried, at)
+    }
+  }
+
   if @next(direction) is not none { return none }
   for top in 0..@parent.worn.size {
     for bottom in 0..@parent.carried.size {
-      at = Crossing { top, bottom }
-      if (at.slip() - @slip()) * direction > 0 and is_match(@parent.worn, @parent.carried, at) {
+      invariant every at: Crossing {
+        if at.top < top or (at.top == top and at.bottom < bottom) {
+          not ((at.slip() - @slip()) * direction > 0 and neighbors_match(worn, carried, at))
+        }
+      }
+
+      here = Crossing { top, bottom }
+      if (here.slip() - @slip()) * direction > 0 and is_match(@parent.worn, @parent.carried, here) {
         return :too_long
       }
     }
@@ -105,6 +120,8 @@ pub fn Lineup.outcome(self) -> (Strand, Strand) {
   } else {
     result == (@parent.worn, @parent.carried)
   }
+
+  claim if @crossing is some(knot) { result == trade.trade(@parent.worn, @parent.carried, knot) }
 
   at = @crossing else return (@parent.worn, @parent.carried)
   trade.trade(@parent.worn, @parent.carried, at)

@@ -67,3 +67,14 @@ pub table hint(breed: Breed) -> Str {
   :centipede or :long_train       => "Pair long with long. Longer repeats can slip further."
   :stag or :galley or :chandelier => "Build up spares first. Smudged copies match poorly, so breed back to a wild one if they won't slip."
 }
+
+pub proof fn census_tells_breed(breed: Breed, strand: [Gene]) {
+  claim breed.fits_census(Census(strand)) == breed.fits(strand)
+
+  legs_add_up(strand)
+}
+
+proof fn legs_add_up(strand: [Gene]) {
+  claim strand.count(it => it.form == :legs)
+    == tally(strand, :zigzag, :legs) + tally(strand, :wave, :legs) + tally(strand, :spot, :legs)
+}

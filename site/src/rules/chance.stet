@@ -12,6 +12,10 @@ pub type Chance = i128 where 0 <= it <= certain
 // The chance that at least one of two independent tries succeeds. It's exact for two youngsters.
 // For a whole brood it's rounded down to a unit, which can't change how it's shown.
 pub fn either(a: Chance, b: Chance) -> Chance {
+  // It fails only if both do.
+  spec failures = (certain - a) * (certain - b)
+  claim (certain - result - 1) * certain < failures <= (certain - result) * certain
+
   both_fail = (certain - a).mul_div(certain - b, certain, :ceiling) else never
   certain - both_fail
 }

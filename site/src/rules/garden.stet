@@ -1,6 +1,6 @@
 // Everything that a player has, and the moves that change it.
 import json { Json }
-import ./advice { Room }
+import ./advice { Room, advice_for }
 import ./aim { Aim }
 import ./anatomy { can_walk }
 import ./breeding { Lineup }
@@ -9,7 +9,7 @@ import ./caterpillar { Caterpillar, brood_size, egg_of, wild_caterpillar, wild_c
 import ./dice { Roll }
 import ./feeding { smudge }
 import ./gene { Gene, Pattern, Strand }
-import ./prospects { Prospect, ranking }
+import ./prospects { lineup_chance, no_knot_does_better, ranking, two_best }
 import ./repeats { smudging_keeps_traces }
 import ./trade { Crossing }
 
@@ -153,14 +153,29 @@ pub fn Garden.cross_at(edit self, seat: Seat, at: Crossing) {
 
 // Seats the two likeliest adults at their best knots, by the moves that a player makes by hand.
 pub fn Garden.seat_best_pair(edit self) {
-  [first, second, ..] = ranking(@adults, @wanted()) else panic("the wild three never leave")
-  @seat_at_best(:mother, first)
-  @seat_at_best(:father, second)
-}
+  claim identical(self, Garden { ..old self, mother: @mother, father: @father })
 
-fn Garden.seat_at_best(edit self, seat: Seat, best: Prospect) {
-  @choose(seat, best.adult.id, 0)
-  if best.knot is some(at) { @cross_at(seat, at) }
+  // Nobody at any knot would do better than the mother, and nobody else better than the father.
+  spec wanted = old @wanted()
+  claim every other: Lineup {
+    if @adults.has(other.parent) {
+      rival = if other.parent == @mother.parent { @mother } else { @father }
+      lineup_chance(other, wanted) <= lineup_chance(@mother, wanted)
+        and lineup_chance(other, wanted) <= lineup_chance(rival, wanted)
+    }
+  }
+
+  ranked = ranking(@adults, @wanted())
+  [first, second, ..] = ranked else panic("the wild three never leave")
+  proof two_best(@adults, ranked, wanted)
+  @choose(:mother, first.adult.id, 0)
+  @choose(:father, second.adult.id, 0)
+  prove @mother.parent == first.adult and @father.parent == second.adult
+  if first.knot is some(at) { @cross_at(:mother, at) }
+  if second.knot is some(at) { @cross_at(:father, at) }
+  prove @mother.crossing == first.knot and @father.crossing == second.knot
+  proof no_knot_does_better(first, @mother, wanted)
+  proof no_knot_does_better(second, @father, wanted)
 }
 
 pub fn Garden.aim_for(edit self, aim: Aim?) {
@@ -250,6 +265,15 @@ pub proof fn nothing_is_lost_unasked(garden: Garden, egg: Size) {
   }
 }
 
+// Nor does it leave out one that the page advises raising.
+pub proof fn advised_to_raise_is_at_stake(garden: Garden, youngster: Youngster) {
+  require garden.young.has(youngster) and not youngster.is_raised
+  claim if advice_for(youngster.caterpillar.worn, youngster.room(), garden.wanted())
+      is some(:raise) {
+    garden.at_stake().has(youngster.caterpillar)
+  }
+}
+
 fn raised_copy(take garden: Garden, id: Size) -> Garden {
   _ = garden.raise(id)
   garden
@@ -298,7 +322,7 @@ spec fn is_after_meal(now: Youngster, was: Youngster, leaf: Pattern, roll: Roll)
 }
 
 // A claim can't call a function that edits its argument.
-fn smudged_copy(take worn: Strand, leaf: Pattern, roll: Roll) -> (Strand, Int?) {
+pub fn smudged_copy(take worn: Strand, leaf: Pattern, roll: Roll) -> (Strand, Int?) {
   changed = smudge(edit worn, leaf, roll)
   (worn, changed)
 }

@@ -1,7 +1,6 @@
 import random
 import ./advice { played_chance, random_strand }
 import ./chance { odds }
-import ./gene { Strand }
 import ./notation { strand }
 
 fn adult_with(worn: Strand, carried: Strand) -> Caterpillar {

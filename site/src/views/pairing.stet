@@ -5,7 +5,7 @@ import ../rules/anatomy { pitch }
 import ../rules/breeding { Lineup }
 import ../rules/caterpillar { Caterpillar }
 import ../rules/garden { Seat }
-import ../rules/gene { Gene, max_genes }
+import ../rules/gene { Strand, max_genes }
 import ../rules/prospects { brood_chance, hatchling_chance, prospect }
 import ./forecast { Forecast }
 import ./hatching
@@ -140,7 +140,7 @@ view Nudge(seat: Seat, lineup: Lineup, direction: Int) {
   </button>
 }
 
-view Outcome(strand: [Gene], room: Int) {
+view Outcome(strand: Strand, room: Int) {
   <svg
     viewBox="12 -27 {room * pitch + 20} 54"
     style.--natural-width="{room * pitch + 20}px"
