@@ -89,12 +89,6 @@ pub fn Lineup.obstacle(self, direction: Int) -> Obstacle? {
   if @next(direction) is not none { return none }
   for top in 0..@parent.worn.size {
     for bottom in 0..@parent.carried.size {
-      invariant every at: Crossing {
-        if at.top < top or (at.top == top and at.bottom < bottom) {
-          not ((at.slip() - @slip()) * direction > 0 and neighbors_match(worn, carried, at))
-        }
-      }
-
       here = Crossing { top, bottom }
       if (here.slip() - @slip()) * direction > 0 and is_match(@parent.worn, @parent.carried, here) {
         return :too_long

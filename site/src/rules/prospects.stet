@@ -117,7 +117,6 @@ pub proof fn no_knot_does_better(best: Prospect, lineup: Lineup, wanted: [Breed]
   claim if lineup.crossing == best.knot { lineup_chance(lineup, wanted) == best.chance }
 
   if lineup.crossing is some(at) {
-    prove can_cross(best.adult.worn, best.adult.carried, at)
     prove chance_at(best.adult, at, wanted) == lineup_chance(lineup, wanted)
   } else {
     prove every at: Crossing { not lineup.places().has(at) }
@@ -157,7 +156,6 @@ pub proof fn two_best(adults: [Caterpillar], ranked: [Prospect], wanted: [Breed]
         <= ranked[if other.parent == ranked[0].adult { 0 } else { 1 }].chance
     }
   } by {
-    prove ranked.map(it => it.adult).has(other.parent)
     if ranked.find_where(it => it.adult == other.parent) is some(place) {
       no_knot_does_better(ranked[place], other, wanted)
     }
