@@ -7,7 +7,7 @@ with test_tabs
 test "the best adult is offered first, and reaches the moonflower" {
   tab = open_late_game()
   tab.click("Night trail")
-  expect drawn(tab, ".scene .segment") == drawn(tab, "[aria-label=Damson] .tile")
+  expect drawn(tab, ".scene .segment") == drawn(tab, "[aria-label=Damson] .portrait .tile")
   expect [".horn", ".paddle", ".lamp", ".legs"].map(it => tab.count(css(".scene {it}")))
     == [1, 1, 1, 5]
   tab.click("Set off")
