@@ -20,6 +20,7 @@ data Save {
   young: List<LooseYoungster>,
   broods: Int,
   finds: List<LooseFind>,
+  nicknames: Map<Int, Text> = Map(),
 }
 
 Save is Json
@@ -109,6 +110,13 @@ test "each repeat must have begun in a brood that has hatched" {
   expect is_refused((edit it) => it.adults[2].worn[2].history = [:slip(brood, "Burdock")])
 }
 
+test "a nickname must fit the limit, and belong to one that's been raised" {
+  (pip, sloe) = (3, 13)
+  expect not is_refused((edit it) => it.nicknames[pip] = "Marmalade Sunset")
+  expect is_refused((edit it) => it.nicknames[pip] = each("", "Marmalade Moonbow"))
+  expect is_refused((edit it) => it.nicknames[each(-1, 0, 2, sloe, 15)] = "Sir Boots")
+}
+
 test "the page warns of a refused save, keeps a copy, and plays on" with test_tabs {
   damaged = save_after((edit it) => match each(0..4) {
     0 => it.young[0].smudged = [40]
@@ -182,4 +190,14 @@ test "starting over doesn't lose the refused text when there's no room to copy i
   expect tab.stored(:local, "garden") == "junk"
   expect tab.has_text(role(:alert), "couldn't be saved")
   expect tab.texts(css(".parent h2")) == ["Burdock the mother", "Sorrel the father"]
+}
+
+// The page wrote this before it had nicknames. Pip is the mother of the second brood.
+pub const save_before_names: Str = embed "save_before_names.json"
+
+test "a garden that was saved before there were nicknames reads back as it was" {
+  opened = json.try_decode<Garden>(save_before_names) else panic("it was refused")
+  expect opened.everyone().map(it => opened.name_of(it))
+    == ["Bobbin", "Fig", "Juniper", "Nib", "Pip", "Burdock", "Sorrel", "Teasel"]
+  expect json.encode(opened) == save_before_names.trim()
 }

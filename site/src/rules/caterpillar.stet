@@ -3,6 +3,8 @@ import ./gene { Gene, Pattern, Strand }
 import ./repeats { is_traced }
 
 // It has two strands. Its body follows `worn`, and `carried` shows only in its young.
+// `name` is the one that it hatched with, and never changes, so a birth or a repeat can recall a
+// parent by it. The player may have given it another, so show `Garden.name_of`.
 pub data Caterpillar {
   key id: Size,
   name: Text,

@@ -5,10 +5,11 @@ import ./aim { Aim }
 import ./anatomy { can_walk }
 import ./breeding { Lineup }
 import ./breeds { Breed }
-import ./caterpillar { Caterpillar, brood_size, egg_of, wild_caterpillar, wild_count }
+import ./caterpillar { Caterpillar, brood_size, egg_of, name_for, wild_caterpillar, wild_count }
 import ./dice { Roll }
 import ./feeding { smudge }
 import ./gene { Gene, Pattern, Strand }
+import ./nickname { Naming, Nickname }
 import ./prospects { lineup_chance, no_knot_does_better, ranking, two_best }
 import ./repeats { smudging_keeps_traces }
 import ./trade { Crossing }
@@ -54,6 +55,8 @@ pub type Garden {
   pub readonly broods: Int = 0,
   pub readonly finds: List<Find> = [],
   pub readonly aim: Aim? = none,
+  // These go by id, and outlast the adults, since their young and the field guide still name them.
+  nicknames: Map<Size, Nickname> = Map(),
 }
   // Nobody joins the adults without all the legs that it needs.
   claim every adult in @adults { can_walk(adult.worn) }
@@ -85,8 +88,12 @@ pub type Garden {
   claim every i, find in @finds {
     every j in 0..i { @finds[j].breed != find.breed }
   }
+  // Only one that's been raised has a nickname, so every brood hatches without any.
+  claim every id, _ in @nicknames { 1 <= egg_of(id).0 <= @broods }
+  claim every it in @young { it.is_raised or not @nicknames.has(it.caterpillar.id) }
 
-pub Garden is Json
+// A garden in which nobody has been renamed is saved with no mention of nicknames.
+pub Garden is Json { omits_defaults = true }
 
 // The first pair's strands have already slipped, so that the first brood shows what a slip does.
 pub fn Garden.new() -> Garden {
@@ -388,4 +395,41 @@ pub fn Garden.release(edit self, id: Size) {
   }
 
   if @can_release(id) { @adults.retain(it => it.id != id) }
+}
+
+// What the player knows a caterpillar as.
+pub fn Garden.name_of(self, caterpillar: Caterpillar) -> Text {
+  @nicknames.get(caterpillar.id) else caterpillar.name
+}
+
+// The same, for a parent that a birth or a repeat recalls by the name that it hatched with.
+pub fn Garden.name_of_parent(self, hatched_as: Str) -> Text {
+  for id, nickname in @nicknames {
+    if name_for(id) == hatched_as { return nickname }
+  }
+
+  hatched_as
+}
+
+pub fn Garden.can_rename(self, id: Size) -> Bool {
+  id >= wild_count and @adults.any(it => it.id == id)
+}
+
+pub fn Garden.rename(edit self, id: Size, naming: Naming) {
+  claim identical(self, Garden { ..old self, nicknames: @nicknames })
+
+  // An adult that isn't wild takes the name, and nobody else's changes.
+  claim every one: Caterpillar {
+    if one.id == id and id >= 3 and @adults.any(it => it.id == id) {
+      if naming is :nickname(name) { @name_of(one) == name } else { @name_of(one) == one.name }
+    } else {
+      @name_of(one) == (old self).name_of(one)
+    }
+  }
+
+  if not @can_rename(id) { return }
+  match naming {
+    :nickname(name) => @nicknames[id] = name
+    :hatched_with => _ = @nicknames.swap_remove(id)
+  }
 }

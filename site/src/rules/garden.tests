@@ -2,11 +2,13 @@ import json
 import random
 import ./dice { loaded }
 import ./gene { Gene }
+import ./nickname { read_name }
 import ./notation
 import ./repeats { is_same_gene }
 
 const pip = 3
 const mallow = 4
+const quince = 5
 
 fn first_brood() -> Garden {
   var garden = Garden()
@@ -136,4 +138,49 @@ pub fn with_adults(strands: [Text]) -> Garden {
   }
 
   garden
+}
+
+pub fn renamed(take garden: Garden, id: Size, typed: Str) -> Garden {
+  garden.rename(id, read_name(typed) else panic("{typed} is too long"))
+  garden
+}
+
+fn with_pip_and_quince() -> Garden {
+  var garden = first_brood()
+  for id in [pip, quince] { _ = garden.raise(id) }
+  garden
+}
+
+fn names_shown(garden: Garden) -> List<Text> { garden.everyone().map(it => garden.name_of(it)) }
+
+test "an adult can be renamed again and again, and an empty name undoes it all" {
+  var garden = with_pip_and_quince()
+  for name in ["Sir Boots", "Pip", "Marmalade Sunset"] {
+    garden = renamed(garden, pip, name)
+    expect names_shown(garden) == ["Mallow", "Tansy", "Quince", name, "Burdock", "Sorrel", "Teasel"]
+    expect garden.name_of_parent("Pip") == name
+    expect json.try_decode<Garden>(json.encode(garden)) == garden
+  }
+
+  expect renamed(garden, pip, "   ") == with_pip_and_quince()
+}
+
+test "a wild one, a youngster, one that's gone and one that's yet to hatch can't be renamed" {
+  var garden = with_pip_and_quince()
+  garden.release(pip)
+  expect renamed(garden, each(0, 1, 2, pip, mallow, 7), "Sir Boots") == garden
+}
+
+test "two adults can trade names, and each is still known as the parent that it was" {
+  garden = renamed(renamed(with_pip_and_quince(), pip, "Quince"), quince, "Pip")
+  expect names_shown(garden)[2..4] == ["Pip", "Quince"]
+  expect (garden.name_of_parent("Pip"), garden.name_of_parent("Quince")) == ("Quince", "Pip")
+}
+
+test "a name outlasts its adult, and isn't handed on when the names start again" {
+  var garden = renamed(with_pip_and_quince(), pip, "Sir Boots")
+  garden.release(pip)
+  while garden.broods < 12 { garden.hatch() }
+  expect names_shown(garden)[0] == "Pip 2" and garden.name_of_parent("Pip 2") == "Pip 2"
+  expect garden.name_of_parent("Pip") == "Sir Boots"
 }
