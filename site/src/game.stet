@@ -31,6 +31,10 @@ task remember_adults {
   if @known_adults != @garden.adults { @known_adults = @garden.adults }
 }
 
+pub fn name_of(caterpillar: Caterpillar) -> Text { @garden.name_of(caterpillar) }
+
+pub fn name_of_parent(hatched_as: Str) -> Text { @garden.name_of_parent(hatched_as) }
+
 // Makes a move on the garden that the player sees, and returns the move's result. If another tab
 // has saved a newer one, this shows that instead, and returns none.
 pub fn play<R: Owned>(make_move: pure fn(edit Garden) -> R) -> R? {

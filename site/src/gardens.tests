@@ -7,7 +7,7 @@ import ./rules/garden { Garden, Seat }
 import ./rules/gene { Pattern }
 import ./rules/trade { Crossing }
 
-fn line_up(edit garden: Garden, seat: Seat, id: Size, top: Size, bottom: Size) {
+pub fn line_up(edit garden: Garden, seat: Seat, id: Size, top: Size, bottom: Size) {
   garden.choose(seat, id, 0)
   garden.cross_at(seat, Crossing { top, bottom })
 }
@@ -31,6 +31,17 @@ pub fn late_game() -> Garden {
   line_up(edit garden, :father, sorrel, 3, 2)
   garden.hatch()
   grow_part(edit garden, damson, :spot)
+  garden
+}
+
+// Pip has been raised, and is the mother of Bobbin, Fig, Juniper and Nib. Burdock is the father.
+pub fn with_pips_brood() -> Garden {
+  var garden = Garden()
+  garden.hatch()
+  _ = garden.raise(3)
+  garden.aim_for(:new_breed)
+  garden.seat_best_pair()
+  garden.hatch()
   garden
 }
 

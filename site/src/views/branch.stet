@@ -27,13 +27,15 @@ pub view Branch() {
 }
 
 view Adult(adult: Caterpillar, chance: Chance) {
+  live name = game.name_of(adult)
+
   <article
     class="adult paper"
     class.chosen={game.garden.seat_of(adult.id) is not none}
-    aria-label={adult.name}
+    aria-label={@name}
   >
     <header>
-      <h3>{adult.name}</h3>
+      <h3>{@name}</h3>
       <small class="muted">{adult.generation()}</small>
       <Seats adult={adult}/>
     </header>
@@ -49,7 +51,7 @@ view Adult(adult: Caterpillar, chance: Chance) {
       if game.garden.can_release(adult.id) {
         <button
           class="icon small ghost"
-          aria-label="Let {adult.name} go"
+          aria-label="Let {@name} go"
           data-tip="Let go"
           on.click={let_go(adult)}
         >
@@ -65,7 +67,7 @@ pub view Seats(adult: Caterpillar) {
     for seat in Seat.all {
       <button
         class="small"
-        aria-label="{seat.label}: {adult.name}"
+        aria-label="{seat.label}: {game.name_of(adult)}"
         aria-pressed={game.garden.seat_of(adult.id) == seat}
         on.click={game.choose(seat, adult.id)}
       >
@@ -78,7 +80,7 @@ pub view Seats(adult: Caterpillar) {
 pub view DiagramButton(subject: Caterpillar) {
   <button
     class="icon small ghost end"
-    aria-label="{subject.name}'s strand diagram"
+    aria-label="{game.name_of(subject)}'s strand diagram"
     data-tip="Both strands, and where their repeats began"
     on.click={screens.show_diagram(subject.id)}
   >
@@ -90,7 +92,7 @@ action let_go(adult: Caterpillar) {
   skip if running
 
   if await game.confirm(
-    "Let {adult.name} go?",
+    "Let {game.name_of(adult)} go?",
     detail: "You won't be able to breed from it again.",
     accept: "Let go",
   ) {

@@ -36,10 +36,10 @@ view Sheet(subject: Caterpillar, strand: [Gene], is_worn: Bool) {
 
   <section class="diagram paper" data-strand={kind}>
     <header>
-      <h2>"{subject.name}'s {kind} strand"</h2>
+      <h2>"{game.name_of(subject)}'s {kind} strand"</h2>
       if subject.birth is some(birth) {
         <small class="muted">
-          "from {if is_worn { birth.worn_from } else { birth.carried_from }}"
+          "from {game.name_of_parent(if is_worn { birth.worn_from } else { birth.carried_from })}"
         </small>
       }
       <Features strand={strand}/>
@@ -59,7 +59,7 @@ fn story(repeat: Repeat) -> Text {
   source = if repeat.source is some(at) { "gene {at + 1}" } else { "a gene that was traded away" }
   beginning = match repeat.origin {
     :wild(_) => "long ago, in the wild"
-    :slip(brood, parent) => "when {parent}'s strands crossed for brood {brood}"
+    :slip(brood, parent) => "when {game.name_of_parent(parent)}'s strands crossed for brood {brood}"
   }
 
   "Gene {repeat.at + 1} repeats {source}. It began {beginning}."

@@ -22,7 +22,7 @@ view Plate(breed: Breed) {
     <h2>{breed.title} " " <small>"has {breed.wanted}"</small></h2>
     if game.garden.first_of(breed) is some(first) {
       <Portrait strand={first.worn} room={9}/>
-      <p class="credit">"First raised: {first.name}, {first.generation()}"</p>
+      <p class="credit">"First raised: {game.name_of(first)}, {first.generation()}"</p>
     } else {
       <div class="shadow" aria-hidden="true">
         <Portrait strand={notation.strand(breed.specimen)} room={9}/>

@@ -13,7 +13,7 @@ pub action hatch() {
 }
 
 fn may_leave() -> Bool {
-  names = game.garden.at_stake().map(it => it.name)
+  names = game.garden.at_stake().map(it => game.name_of(it))
   breeds = game.garden.breeds_at_stake().map(it => Text(it.title))
   var detail =
     "A new brood takes over the nursery, and any that you haven't raised will wander off."

@@ -41,7 +41,7 @@ view Walk(walker: Caterpillar) {
 
   <Scene strand={walker.worn} stop={@stop} is_walking={@is_walking}/>
   <div class="lead caption">
-    <p role="status">"{walker.name} {narration(@stop, @is_walking)}"</p>
+    <p role="status">"{game.name_of(walker)} {narration(@stop, @is_walking)}"</p>
     <button
       class="primary"
       disabled={@is_walking}

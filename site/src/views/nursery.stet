@@ -32,18 +32,19 @@ pub view Nursery() {
 
 view Cot(youngster: Youngster) {
   live child = youngster.caterpillar
+  live name = game.name_of(@child)
   live is_chewing = game.is_chewing(@child.id) and not youngster.is_raised
   live advice = advice_for(@child.worn, youngster.room(), game.wanted)
 
   <article
     class="youngster paper"
     class.chewing={@is_chewing}
-    aria-label="Young {@child.name}"
+    aria-label="Young {@name}"
     tabindex="-1"
   >
     if @is_chewing { <span class="munch">"Chewing…"</span> }
     <header>
-      <h2>{@child.name}</h2>
+      <h2>{@name}</h2>
       <Features strand={@child.worn}/>
       <DiagramButton subject={@child}/>
     </header>
@@ -70,7 +71,7 @@ view Cot(youngster: Youngster) {
         <button
           class="raise"
           class.advised={@advice is some(:raise)}
-          aria-label="Raise {@child.name}"
+          aria-label="Raise {@name}"
           disabled={not can_walk(@child.worn)}
           on.click={game.raise(@child.id)}
         >

@@ -58,7 +58,7 @@ view Parent(seat: Seat, lineup: Lineup) {
 
   <section class="parent paper" aria-label={seat.label}>
     <header>
-      <h2>{lineup.parent.name} " " <small class="muted">"the {seat.name}"</small></h2>
+      <h2>{game.name_of(lineup.parent)} " " <small class="muted">"the {seat.name}"</small></h2>
       if game.aim is not none { <BestKnot seat={seat} parent={lineup.parent}/> }
     </header>
     <StrandSlider key={lineup.parent.id} lineup={lineup} on.cross={game.cross_at(seat, value)}/>
@@ -132,7 +132,7 @@ view Nudge(seat: Seat, lineup: Lineup, direction: Int) {
 
   <button
     class="icon"
-    aria-label="Slide {lineup.parent.name}'s strand {@side}"
+    aria-label="Slide {game.name_of(lineup.parent)}'s strand {@side}"
     disabled={@next is none}
     on.click={if @next is some(at) { game.cross_at(seat, at) }}
   >

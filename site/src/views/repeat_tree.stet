@@ -1,4 +1,5 @@
 // A strand, with a line from each repeat down to the brood in which it split from its source.
+import ../game
 import ../rules/anatomy { pitch }
 import ../rules/gene { Gene, Origin }
 import ../rules/repeats { Repeat, repeats }
@@ -27,7 +28,7 @@ pub view RepeatTree(strand: [Gene], room: Int, shows_body: Bool) {
     }
     for era in eras {
       <g class="era">
-        <text y={era.top + era.height() / 2 + 5}>{era.label}</text>
+        <text y={era.top + era.height() / 2 + 5}>{origin_label(era.origin)}</text>
         <rect x="12" y={era.top} width={strand.size * pitch + 14} height={era.height()} rx="10"/>
       </g>
     }
@@ -60,22 +61,24 @@ fn column_x(at: Int) -> Int { (at + 1) * pitch }
 
 // The band for the repeats that began together. Each has a lane of its own there, so that no line
 // runs along another, or through another's dot.
-data Era { key label: Text, top: Int, repeats: List<Repeat> }
+data Era { key origin: Origin, top: Int, repeats: List<Repeat> }
 
 fn Era.height(self) -> Int { (@repeats.size + 1) * lane_height }
 fn Era.bottom(self) -> Int { @top + @height() }
 
 // Time runs upward, so the newest comes first.
 fn eras_of(found: [Repeat]) -> List<Era> {
-  var groups = Map<Text, List<Repeat>>()
+  // These don't go by their labels, since a brood's two parents may have been given the same name.
+  var groups = Map<Origin, List<Repeat>>()
   for repeat in found.sorted_by(it => if it.origin is :slip(brood, _) { -brood } else { 0 }) {
-    groups.get_or_insert(origin_label(repeat.origin), []).push(repeat)
+    origin = if repeat.origin is :wild(_) { Origin.wild(0) } else { repeat.origin }
+    groups.get_or_insert(origin, []).push(repeat)
   }
 
   var eras = List<Era>()
-  for label, together in groups {
+  for origin, together in groups {
     top = (eras.last()?.bottom() else tile_bottom) + era_gap
-    eras.push(Era { label, top, repeats: together })
+    eras.push(Era { origin, top, repeats: together })
   }
 
   eras
@@ -84,6 +87,6 @@ fn eras_of(found: [Repeat]) -> List<Era> {
 fn origin_label(origin: Origin) -> Text {
   match origin {
     :wild(_) => "Long ago, in the wild"
-    :slip(brood, parent) => "Brood {brood}, in {parent}"
+    :slip(brood, parent) => "Brood {brood}, in {game.name_of_parent(parent)}"
   }
 }

@@ -1,4 +1,5 @@
 // A parent above its two strands. The lower one can be dragged, and a knot marks where they cross.
+import ../game
 import ../rules/anatomy { pitch }
 import ../rules/breeding { Lineup }
 import ../rules/trade { Crossing }
@@ -17,6 +18,7 @@ data Drag { press: Press, start_x: F64, pulled: F64 = 0.0 }
 
 pub view StrandSlider(lineup: Lineup, on.cross: Crossing) {
   var drag: Drag? = none
+  live name = game.name_of(lineup.parent)
   live frame = frame_for(lineup)
   live offset = F64(lineup.slip() * pitch) + (@drag?.pulled else 0.0)
 
@@ -40,7 +42,7 @@ pub view StrandSlider(lineup: Lineup, on.cross: Crossing) {
     viewBox="{@frame.left} -88 {@frame.width} 296"
     style.--natural-width="{@frame.width}px"
     role="group"
-    aria-label="{lineup.parent.name}'s strands"
+    aria-label="{@name}'s strands"
     on.pointermove={follow(event)}
     on.pointerup={let_go()}
     on.pointercancel={@drag = none}
@@ -88,7 +90,7 @@ pub view StrandSlider(lineup: Lineup, on.cross: Crossing) {
     for at in lineup.places().filter(it => it.slip() == lineup.slip()) key at.top {
       <Knot
         at={at}
-        owner={lineup.parent.name}
+        owner={@name}
         is_tied={lineup.crossing == at}
         on.tie={on.cross(at)}
       />
