@@ -13,6 +13,7 @@ import ./views/help { Help }
 import ./views/night_trail { NightTrail }
 import ./views/nursery { Nursery }
 import ./views/pairing { Pairing }
+import ./views/renaming { Renaming }
 
 // Every move and every question goes through the check that the garden is the one the player saw.
 claim never uses Storage.set except [game.play]
@@ -50,6 +51,7 @@ view Page() {
     <Screens/>
     <Branch/>
     if @shows_help { <Help on.close={@shows_help = false}/> }
+    <Renaming/>
     <GeneName/>
     <tooltips.Tooltips/>
     <toasts.ToastList/>

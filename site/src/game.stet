@@ -7,6 +7,7 @@ import ./rules/caterpillar { Caterpillar }
 import ./rules/dice
 import ./rules/garden { Garden, Seat }
 import ./rules/gene { Pattern }
+import ./rules/nickname { Naming }
 import ./rules/prospects
 import ./rules/trade { Crossing }
 
@@ -121,6 +122,12 @@ pub fn raise(id: Size) {
 }
 
 pub fn release(id: Size) { _ = play((edit it) => it.release(id)) }
+
+// Like a yes, a new name counts only if the garden is still the one that was asked about.
+pub fn rename(asked_about: Garden, id: Size, naming: Naming) {
+  if @garden != asked_about { return say_it_changed() }
+  _ = play((edit it) => it.rename(id, naming))
+}
 
 pub fn start_over() {
   // The new garden hands out the same ids again.

@@ -18,11 +18,12 @@ fn shown() -> Garden {
 // Picks each of the things that another tab might do to that garden, and returns its save.
 fn changed_elsewhere() -> Text {
   var played = shown()
-  match each(0..5) {
+  match each(0..6) {
     0 => played.feed(sloe, :wave, loaded(0))
     1 => played.choose(:father, 2, 0)
     2 => played.hatch()
     3 => played.aim_for(:new_breed)
+    4 => played.rename(3, :nickname("Sir Boots"))
     else => {
       // A new garden hands out the same ids and names again.
       played = Garden()
@@ -40,6 +41,7 @@ fn move_that_asks() -> (Text, Text) {
     ("Hatch their brood", "Hatch anyway"),
     ("Let Pip go", "Let go"),
     ("New garden", "Start over"),
+    ("Rename Pip", "Save"),
   )
 }
 
@@ -49,7 +51,7 @@ fn expect_no_move(tab: BrowserTab, newer: Str) {
 
   // The page has caught up, so that the player can decide again.
   played = json.try_decode<Garden>(newer) else panic("it was saved by the rules")
-  expect tab.texts(css(".adult h3")) == played.adults.map(it => it.name)
+  expect tab.texts(css(".adult h3")) == played.adults.map(it => played.name_of(it))
   expect tab.count(css(".adult.chosen[aria-label={played.lineup(:father).parent.name}]")) == 1
 }
 

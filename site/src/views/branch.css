@@ -13,6 +13,7 @@ header { margin-bottom: 4px; display: flex; flex-wrap: wrap; align-items: baseli
 .carries { margin: 2px 0 4px; padding: 1px 0 2px; border-radius: 8px; background: #8a6d1f1c }
 figcaption { margin: 0; padding-inline: 6px; font-size: 0.75rem; line-height: 1.1; font-style: italic; color: #6b5d78 }
 footer { display: flex; align-items: center }
+footer :global(.features) { flex: 1 }
 h3 { font-size: 1.05rem }
 header small { margin-right: auto }
 .seats { display: flex; gap: 4px }

@@ -7,6 +7,7 @@ import ../rules/garden { Seat }
 import ../screens
 import ./forecast { Forecast }
 import ./portrait { CarriedStrand, Features, Portrait }
+import ./renaming { RenameButton }
 
 pub view Branch() {
   // With nothing to aim for, there's no need to try anyone's knots.
@@ -47,6 +48,7 @@ view Adult(adult: Caterpillar, chance: Chance) {
     </figure>
     <footer>
       <Features strand={adult.worn}/>
+      if game.garden.can_rename(adult.id) { <RenameButton adult={adult}/> }
       <DiagramButton subject={adult}/>
       if game.garden.can_release(adult.id) {
         <button

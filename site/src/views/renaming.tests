@@ -1,0 +1,154 @@
+import json
+import test_tabs { BrowserTab, css, open_tab, role }
+import ../names { expect_mother_on_strands }
+import ../saves { save_before_names }
+
+with test_tabs
+
+fn rename(tab: BrowserTab, was: Str, typed: Str) {
+  tab.click("Rename {was}")
+  tab.type("Name", typed)
+  tab.press("enter")
+}
+
+fn open_with_pip() -> BrowserTab {
+  tab = open_tab("/")
+  tab.click("Hatch their brood")
+  tab.click("Raise Pip")
+  tab
+}
+
+fn open_with_sir_boots() -> BrowserTab {
+  tab = open_with_pip()
+  rename(tab, "Pip", "  Sir Boots ")
+  tab
+}
+
+fn expect_pip_is_called(tab: BrowserTab, name: Str) {
+  expect tab.texts(css(".adult h3")) == [name, "Burdock", "Sorrel", "Teasel"]
+  tab.click("Nursery")
+  expect tab.texts(css(".youngster h2")) == [name, "Mallow", "Quince", "Tansy"]
+  tab.click("Strands")
+  expect tab.texts(css("[aria-label=Caterpillar] [value='3']")) == ["{name} (brood 1)"]
+  tab.click("Night trail")
+  expect tab.texts(css(".caption p")) == ["{name} waits in the moonlight."]
+  tab.click("Field guide")
+  expect tab.texts(css("[aria-label='Spare Boots'] .credit")) == ["First raised: {name}, brood 1"]
+}
+
+test "a new name shows at once, after a reload, and in a second tab" {
+  tab = open_with_sir_boots()
+  expect_pip_is_called(tab, "Sir Boots")
+  tab.reload()
+  expect_pip_is_called(tab, "Sir Boots")
+
+  second = open_tab("/")
+  expect_pip_is_called(second, "Sir Boots")
+  rename(second, "Sir Boots", "Lady Boots")
+  expect_pip_is_called(tab, "Lady Boots")
+}
+
+test "only an adult that isn't wild can be renamed" {
+  tab = open_with_pip()
+  expect tab.texts(css("[aria-label^=Rename]")) == ["Rename"]
+  expect tab.count(css(".adult[aria-label=Pip] [aria-label='Rename Pip']")) == 1
+}
+
+test "the box opens with the present name, ready to be typed over" {
+  tab = open_with_sir_boots()
+  tab.click("Rename Sir Boots")
+  expect tab.value("Name") == "Sir Boots" and tab.is_focused("Name")
+  tab.press("b")
+  tab.click("Save")
+  expect tab.texts(css(".adult h3"))[0] == "b"
+  expect tab.count(css("dialog")) == 0 and tab.is_focused("Rename b")
+}
+
+test "a name that's too long is refused, and Escape or Cancel leaves the old one" {
+  tab = open_with_sir_boots()
+  saved = tab.stored(:local, "garden")
+  rename(tab, "Sir Boots", "Marmalade Moonbow")
+  expect tab.texts(css("dialog [role=alert]"))
+    == ["That's too long: a name has 16 characters at most."]
+  expect tab.value("Name") == "Marmalade Moonbow"
+
+  if each(false, true) { tab.type("Name", "Marmalade") }
+  if each(false, true) { tab.press("escape") } else { tab.click("Cancel") }
+  expect tab.count(css("dialog")) == 0 and tab.stored(:local, "garden") == saved
+  tab.click("Rename Sir Boots")
+  expect tab.value("Name") == "Sir Boots" and tab.count(css("dialog [role=alert]")) == 0
+}
+
+test "a refused name can be mended, markup is only text, and an empty name gives back the first" {
+  tab = open_with_sir_boots()
+  rename(tab, "Sir Boots", "Marmalade Moonbow")
+  tab.type("Name", "Marmalade Sunset")
+  expect tab.count(css("dialog [role=alert]")) == 0
+  tab.press("enter")
+  expect_pip_is_called(tab, "Marmalade Sunset")
+  rename(tab, "Marmalade Sunset", "<b>Zoë</b>")
+  expect_pip_is_called(tab, "<b>Zoë</b>")
+  rename(tab, "<b>Zoë</b>", "   ")
+  expect_pip_is_called(tab, "Pip")
+}
+
+test "a mother keeps her place, and her young name her, whether they hatched before or after" {
+  tab = open_with_pip()
+  tab.type("Aim for", "Any new breed")
+  tab.click("The pair")
+  tab.click("Best pair")
+  is_renamed_first = each(false, true)
+  if is_renamed_first { rename(tab, "Pip", "Sir Boots") }
+  tab.click("Hatch their brood")
+  tab.click("The pair")
+
+  // The screen has the seats, the knots, and the order and chances on the branch.
+  before = tab.screen()
+  if not is_renamed_first { rename(tab, "Pip", "Sir Boots") }
+  expect tab.screen() == before.replace("Pip", "Sir Boots")
+  expect tab.texts(css(".parent h2")) == ["Sir Boots the mother", "Burdock the father"]
+  expect_mother_on_strands(tab, "Sir Boots")
+}
+
+test "a walk on the night trail goes on under the new name" {
+  tab = open_with_pip()
+  tab.click("Night trail")
+  tab.click("Set off")
+  rename(tab, "Pip", "Sir Boots")
+  expect tab.texts(css(".caption p")) == ["Sir Boots sets off."]
+}
+
+test "an adult from a garden that was saved before there were nicknames can be renamed" {
+  tab = open_tab("/")
+  tab.store(:local, "garden", save_before_names.trim())
+  tab.reload()
+  expect tab.count(css(".alert")) == 0
+  expect_mother_on_strands(tab, "Pip")
+  rename(tab, "Pip", "Sir Boots")
+  tab.reload()
+  expect_mother_on_strands(tab, "Sir Boots")
+}
+
+test "a new garden has none of the names" {
+  tab = open_with_sir_boots()
+  tab.click("New garden")
+  tab.click("Start over")
+  tab.click("Hatch their brood")
+  expect tab.texts(css(".youngster h2")) == ["Pip", "Mallow", "Quince", "Tansy"]
+  tab.click("Raise Pip")
+  expect_pip_is_called(tab, "Pip")
+}
+
+test "a name that's typed for one Pip isn't given to the Pip of another tab's new garden" {
+  (first, second) = (open_with_pip(), open_tab("/"))
+  first.click("Rename Pip")
+  first.type("Name", "Sir Boots")
+  for control in ["New garden", "Start over", "Father: Teasel", "Hatch their brood", "Raise Pip"] {
+    second.click(control)
+  }
+
+  first.press("enter")
+  expect first.has_text(css(".toasts"), "The garden has changed in another tab")
+  expect first.count(css("dialog")) == 0
+  expect_pip_is_called(first, "Pip")
+}
