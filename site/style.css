@@ -24,10 +24,13 @@ h2, h3 { font-family: var(--font-heading) }
 h1, h2, h3, p { margin: 0 }
 .paper { background: #fffdf6; border: 1px solid #ddd3bb; border-radius: 16px; box-shadow: 0 2px 0 #5b4a1f12 }
 
+/* These may hold a name that the player typed. It keeps its spaces, and wraps if it must. */
+h2, h3, .credit, .caption p, .diagram small, .diagram p { white-space: pre-wrap; overflow-wrap: anywhere }
+
 /* Each screen opens with a sentence on what to do, and perhaps a button. */
 .lead { display: flex; flex-wrap: wrap; align-items: center; gap: 8px 24px; margin-bottom: 12px }
 .lead p { flex: 1 1 20rem }
-.picker { width: auto }
+.picker { width: auto; max-width: 100% }
 .lead .primary { min-height: 2.75rem; padding-inline: 20px; font-weight: 600 }
 [role="tabpanel"] { padding: 0 }
 .two-up { display: grid; grid-template-columns: repeat(auto-fit, minmax(min(max(20rem, 40%), 100%), 1fr)); gap: 14px }

@@ -16,6 +16,7 @@ footer { display: flex; align-items: center }
 footer :global(.features) { flex: 1 }
 h3 { font-size: 1.05rem }
 header small { margin-right: auto }
+header .seats { margin-left: auto }
 .seats { display: flex; gap: 4px }
 .seats button { padding-inline: 8px }
 .seats [aria-pressed="true"] { background: var(--primary); color: white }

@@ -1,5 +1,9 @@
 .youngster { position: relative; display: flex; flex-direction: column; gap: 4px; padding: 12px 14px }
-header { display: flex; align-items: center; gap: 2px 10px }
+header { display: flex; flex-wrap: wrap; align-items: center; gap: 2px 10px }
+
+/* The features stay beside the name, however many there are, unless it leaves them no room. */
+header :global(.features) { flex: 1 1 7rem }
+
 h2 { font-size: 1.3rem }
 .news { font-size: 0.85rem; color: var(--muted-foreground) }
 footer { display: flex; align-items: center; gap: 6px; min-height: 3.7rem }

@@ -1,4 +1,3 @@
-import json
 import test_tabs { BrowserTab, css, open_tab, role }
 import ../names { expect_mother_on_strands }
 import ../saves { save_before_names }

@@ -1,6 +1,6 @@
 svg { display: block; width: 100%; --ripple: 0.9s }
 path { fill: none; stroke-linecap: round }
-.era text { font-size: 18px; text-anchor: end; fill: var(--ink) }
+.era text { font-size: 18px; text-anchor: end; fill: var(--ink); white-space: pre }
 .era rect { fill: #f4eedc }
 .original { stroke: #6b5d78; stroke-width: 4 }
 .offshoot { stroke: #d2377d; fill: #d2377d; stroke-width: 3.5 }

@@ -1,4 +1,5 @@
 // A strand, with a line from each repeat down to the brood in which it split from its source.
+import browser
 import ../game
 import ../rules/anatomy { pitch }
 import ../rules/gene { Gene, Origin }
@@ -7,19 +8,33 @@ import ./creature { Body, Perch }
 import ./portrait { describe }
 import ./strand { Thread, Tiles }
 
-const label_width = 230
+const least_margin = 230
 const lane_height = 18
 const era_gap = 8
 const corner = 10
 const tile_bottom = 23
 
-pub view RepeatTree(strand: [Gene], room: Int, shows_body: Bool) {
+// How wide each label was when it was drawn. A player's name may be in any script, and the font
+// is the device's, so that can't be worked out.
+var label_widths = Map<Text, Int>()
+
+fn measure(label: Str, element: SVGTextElement) {
+  @label_widths[label] = element.get_computed_text_length().to_int_clamped(0, Int.max_value())
+}
+
+// Returns how much room the labels of this strand's diagram need on its left.
+pub fn margin_for(strand: [Gene]) -> Int {
+  widths = repeats(strand).filter_map(it => @label_widths.get(origin_label(it.origin)))
+  max(least_margin, (widths.max() else 0) + 12)
+}
+
+pub view RepeatTree(strand: [Gene], room: Int, margin: Int, shows_body: Bool) {
   eras = eras_of(repeats(strand))
   top = if shows_body { -178 } else { -32 }
   bottom = (eras.last()?.bottom() else tile_bottom) + 22
 
   <svg
-    viewBox="{-label_width} {top} {label_width + room * pitch + 110} {bottom - top + 8}"
+    viewBox="{-margin} {top} {margin + room * pitch + 110} {bottom - top + 8}"
     role="img"
     aria-label={describe(strand)}
   >
@@ -27,8 +42,11 @@ pub view RepeatTree(strand: [Gene], room: Int, shows_body: Bool) {
       <g transform="translate(0 -88)"><Perch genes={strand.size}/><Body strand={strand}/></g>
     }
     for era in eras {
+      label = origin_label(era.origin)
       <g class="era">
-        <text y={era.top + era.height() / 2 + 5}>{origin_label(era.origin)}</text>
+        <text key={label} y={era.top + era.height() / 2 + 5} on.mount={measure(label, element)}>
+          {label}
+        </text>
         <rect x="12" y={era.top} width={strand.size * pitch + 14} height={era.height()} rx="10"/>
       </g>
     }

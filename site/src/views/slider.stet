@@ -88,12 +88,7 @@ pub view StrandSlider(lineup: Lineup, on.cross: Crossing) {
       <Tiles strand={lineup.parent.carried}/>
     </g>
     for at in lineup.places().filter(it => it.slip() == lineup.slip()) key at.top {
-      <Knot
-        at={at}
-        owner={@name}
-        is_tied={lineup.crossing == at}
-        on.tie={on.cross(at)}
-      />
+      <Knot at={at} owner={@name} is_tied={lineup.crossing == at} on.tie={on.cross(at)}/>
     }
   </svg>
 }
