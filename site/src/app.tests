@@ -9,7 +9,7 @@ test "the help opens and closes" {
   tab.click("How it works")
   expect tab.count(css("dialog .segment")) == 12
   expect tab.texts(css("dialog p strong"))[4..]
-    == ["Aims.", "Chances.", "Advice.", "Best knot and Best pair."]
+    == ["Aims.", "Chances.", "Advice.", "Best knot and Best pair.", "Names."]
   tab.press("escape")
   expect tab.count(css("dialog")) == 0
 }

@@ -1,6 +1,7 @@
 import widgets/dialog
 import ../rules/garden { appetite }
 import ../rules/gene { max_genes }
+import ../rules/nickname { max_characters }
 import ../rules/notation
 import ../rules/trade { tolerance }
 import ./portrait { Portrait }
@@ -51,6 +52,10 @@ pub view Help(on.close) {
     <p>
       <strong>"Best knot and Best pair. "</strong>
       "A parent's best knot makes it likeliest that at least one of the two young that wear its strands succeeds. Among equals, it's the smallest slip, and then the nearest to the head. Strands that can't cross count as passed on whole. The branch shows each adult's chance there, best first, and Best pair seats the first two at their best knots. If none has a chance, your aim takes more than one brood."
+    </p>
+    <p>
+      <strong>"Names. "</strong>
+      "Press Rename to give any adult but the wild three a name of up to {max_characters} characters. An empty one gives back the name that it hatched with. The name shows everywhere, even on the strands of young that have already hatched, and stays there and in the field guide if you let the adult go. Names are saved with your garden, and change nothing else in it."
     </p>
     <p class="muted">
       "The caterpillars are invented, but the slip is real. It's called unequal crossing over, and copied genes are how you came to tell red from green."
