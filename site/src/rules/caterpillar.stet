@@ -32,6 +32,11 @@ pub fn name_for(id: Size) -> Text {
   if round == 0 { name } else { "{name} {round + 1}" }
 }
 
+// So the name that a parent hatched with tells which one it was, however long the game.
+pub proof fn names_differ(a: Size, b: Size) {
+  claim if name_for(a) == name_for(b) { a == b }
+}
+
 // Each has repeats of two patterns, so any two of them have one in common.
 pub fn wild_caterpillar(id: Size) -> Caterpillar {
   strand = wild_run(:zigzag, id != 1) + wild_run(:wave, id != 2) + wild_run(:spot, id != 0)

@@ -5,7 +5,9 @@ import ./aim { Aim }
 import ./anatomy { can_walk }
 import ./breeding { Lineup }
 import ./breeds { Breed }
-import ./caterpillar { Caterpillar, brood_size, egg_of, name_for, wild_caterpillar, wild_count }
+import ./caterpillar {
+  Caterpillar, brood_size, egg_of, name_for, names_differ, wild_caterpillar, wild_count,
+}
 import ./dice { Roll }
 import ./feeding { smudge }
 import ./gene { Gene, Pattern, Strand }
@@ -409,6 +411,18 @@ pub fn Garden.name_of_parent(self, hatched_as: Str) -> Text {
   }
 
   hatched_as
+}
+
+// A birth or a repeat calls a parent just what its own card does, whoever else shares the name.
+pub proof fn parent_is_called_the_same(garden: Garden, parent: Caterpillar) {
+  require parent.name == name_for(parent.id)
+  claim garden.name_of_parent(parent.name) == garden.name_of(parent)
+
+  prove every id: Size {
+    if name_for(id) == name_for(parent.id) { id == parent.id }
+  } by {
+    names_differ(id, parent.id)
+  }
 }
 
 pub fn Garden.can_rename(self, id: Size) -> Bool {
