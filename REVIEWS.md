@@ -26,3 +26,25 @@ Each of these was seen, and could fairly be wanted. The worst is first.
 5. **Are a diagram's row labels large enough on a phone?** At 390 wide they're under 7 pixels high with a short name, and about 4.5 with 18 genes and 16 Ws, so they need the zoom.
 
 The panic that README.md names, at some 2^54 broods, is real. It takes a forged save, so it can't hurt a player.
+
+## 2027-01-09, a second look, at 2917c11
+
+**No bug found.** This looked where the review above didn't. The released page was played in Chromium, with touch, phones and display settings emulated. No real phone or screen reader was used.
+
+### What was tried
+
+- **Screens that go stale:** 1,698 random steps in two open tabs, with aims, hatching, feeding, renaming, letting go and starting over. After every other step, one tab was compared with a newly opened one, or on the night trail its walker was compared with its picker. None of 849 comparisons differed, and nothing panicked.
+- **The keyboard:** Enter and Space held on a leaf, also from the middle of the chewing, and Enter held on Raise, Rename, Let go and New garden. None made a second move or said yes. The arrows pick an aim, and Tab reaches all 82 adults of a long branch.
+- **Fingers and drags:** a drag that leaves the window, one with a right click or a second finger in it, and one whose parent another tab replaces. A swipe over a strand or a diagram scrolls the page, and makes no move. A tile in a zoomed diagram gives the right name. A double tap on "Back to the pair" doesn't hatch, even where "Hatch their brood" comes up under the finger.
+- **The Rename box:** a Japanese input method, "Save" in the middle of composing, a selection that ends outside the box, half an emoji, tabs and line breaks, `__proto__`, and a paste of 2 million letters. The paste was refused, and the odd names were still there after a reload.
+- **Other settings:** all five screens from 320 to 3840 wide, a phone on its side, dark mode, high contrast, larger type, and German, Arabic and Turkish browsers. In the tree that screen readers are given, every button and picture has a name.
+- **Coming back:** the Back button after another tab has let an adult go, and a restart of the browser. Both showed the latest garden.
+- **One line bred long with long for over 400 broods,** at 18 genes. The save grows by a steady 2.5 KB for each adult, and no faster as the line gets older.
+
+### For the owner to decide
+
+Each of these was seen. None loses anything, or breaks a rule of SPEC.md or README.md. The worst is first.
+
+1. **Should Strands be readable in a dark high-contrast theme?** With forced colors, as Windows sets them, a diagram's row labels stay dark purple on black, and can hardly be seen. They're what says where each repeat began, though "repeats in words" says it too. The pair's "worn" and "carried" are dim as well. Plain dark mode is fine.
+2. **Should the nursery fit a phone that's narrower than 390?** In a new garden, hatch at 320 wide. The page becomes 354 wide, and half of Quince's "Raise" is off the screen until it's scrolled sideways. The same happens at 390 if the browser's type is 20 pixels. At 360, and in windows near 720 or 1080, "Raise" sticks out of its card a little, but can be pressed.
+3. **Should "Set off" keep the keyboard's focus, as a leaf does?** Press it with Enter, and wait for the walk to end. Enter then does nothing, and Tab goes on to the branch, past "Go home". An arrow on The pair also drops the focus at its last slip.
