@@ -1,5 +1,7 @@
 // A move that isn't saved leaves one warning in sight, until a save works.
-import test_tabs { BrowserTab, css, open_tab }
+import test_tabs { BrowserTab, css, open_tab, wait }
+import ./gardens { open_late_game }
+import ./screens { Screen }
 
 with test_tabs
 
@@ -72,4 +74,77 @@ test "the first save that works keeps all those moves, and ends the warning" {
   tab.set_storage_full(true)
   tab.type("Aim for", "Nothing")
   expect_warning_in_sight(tab, 390)
+}
+
+// Picks each kind of move in the late game, and returns the controls that make it.
+fn any_move() -> List<Text> {
+  each(
+    ["Mother: Damson"],
+    ["Slide Sorrel's strand left"],
+    ["Best pair"],
+    ["Hatch their brood"],
+    ["Nursery", css("[aria-label='Young Sloe'] [data-leaf=Cress]")],
+    ["Nursery", "Raise Sloe"],
+    ["Let Pip go", "Let go"],
+    ["New garden", "Start over"],
+  )
+}
+
+fn garden_shown(tab: BrowserTab) -> List<Text> {
+  wait(1s)
+  [Screen.pair, :nursery].flat_map(screen => {
+    tab.click(screen.label)
+    tab.texts(css("main, .adult header"))
+  })
+}
+
+test "whatever the move, there's a warning in sight for as long as a reload would lose it" {
+  set_time_limit(120s)
+  controls = any_move()
+  tab = open_late_game()
+  tab.set_storage_full(true)
+  tab.type("Aim for", "Unicorn")
+  dismiss_if_possible(tab)
+  for control in controls { tab.click(control) }
+  expect_warning_in_sight(tab, 1280)
+
+  tab.set_storage_full(false)
+  tab.type("Aim for", "Paddler")
+  expect tab.count(warning()) == 0
+  before = garden_shown(tab)
+  tab.reload()
+  expect garden_shown(tab) == before
+}
+
+test "it's in sight on every screen, however far that's scrolled" {
+  set_time_limit(120s)
+  width = each(320, 1280)
+  tab = open_late_game()
+  tab.resize(width, 800)
+  tab.set_storage_full(true)
+  tab.type("Aim for", "Unicorn")
+  for screen in Screen.all {
+    tab.click(screen.label)
+    for distance in [400.0, 9000.0] {
+      expect_warning_in_sight(tab, width)
+      tab.scroll_by(warning(), 0.0, distance)
+    }
+
+    expect_warning_in_sight(tab, width)
+  }
+}
+
+test "a tab whose moves weren't saved goes on warning, and doesn't undo another tab's" {
+  (first, second) = (open_tab("/"), open_tab("/"))
+  first.set_storage_full(true)
+  first.click("Father: Teasel")
+  dismiss_if_possible(first)
+  first.set_storage_full(false)
+  second.click("Hatch their brood")
+  saved = second.stored(:local, "garden")
+
+  first.type("Aim for", "Any new breed")
+  expect first.texts(css(".parent h2")) == ["Burdock the mother", "Teasel the father"]
+  expect_warning_in_sight(first, 1280)
+  expect second.stored(:local, "garden") == saved and second.count(warning()) == 0
 }
