@@ -35,6 +35,10 @@ h2, h3, .credit, .caption p, .diagram small, .diagram p { white-space: pre-wrap;
 [role="tabpanel"] { padding: 0 }
 .two-up { display: grid; grid-template-columns: repeat(auto-fit, minmax(min(max(20rem, 40%), 100%), 1fr)); gap: 14px }
 
+/* Toasts and the keyboard's focus keep clear of the warning that moves aren't saved. */
+:root:has(.unsaved) { scroll-padding-bottom: 7rem }
+:root:has(.unsaved) .toasts { --toasts-inset: auto 1rem 7rem auto }
+
 /* A gene has the same colors on a body and on a strand. */
 .form-bare { --skin: #eadcf8; --marks: #a37ad6 }
 .form-legs { --skin: #bf98ee; --marks: #5d2ba0 }

@@ -18,3 +18,17 @@ main { display: grid; grid-template-columns: minmax(0, 1fr); gap: 12px }
 @media (min-width: 960px) {
   .page { grid-template-columns: minmax(0, 1fr) 20rem }
 }
+
+/* This keeps to the foot of the window. It comes after the page, so it moves no button when it
+   appears, and whatever it covers can be scrolled out from under it. */
+.unsaved {
+  position: sticky;
+  bottom: 0;
+  z-index: 1;
+  padding: 8px 12px;
+  border-top: 2px solid;
+  text-align: center;
+  font-weight: 600;
+  background: #fde0d8;
+  color: #9c2b14;
+}

@@ -57,6 +57,11 @@ view Page() {
     <toasts.ToastList/>
     <dialog.ConfirmDialog/>
   </div>
+  if game.is_unsaved {
+    <p class="unsaved" role="alert">
+      "Your changes couldn't be saved on this device. Closing or reloading the page will lose them."
+    </p>
+  }
 }
 
 view Screens() {

@@ -12,12 +12,15 @@ import ./rules/prospects
 import ./rules/trade { Crossing }
 
 const chewing_time = 500ms
+const save_key = "garden"
 
-live saved = storage.slot("garden", Garden())
+// The slot's own notice doesn't come back once it's dismissed, so the page draws `is_unsaved`.
+live saved = storage.slot(save_key, Garden(), shows_notice: false)
 pub live garden = @saved.value
 pub live aim = @garden.aim
 pub live wanted = @garden.wanted()
 pub live is_unreadable = @saved.is_unreadable
+pub live is_unsaved = @saved.has_failed
 
 // The ranking tries every knot of every adult, so it mustn't be worked out again after each move.
 // Stet notices by itself that a list is unchanged only up to some 500 long adults, so `adults`
@@ -42,6 +45,11 @@ pub fn play<R: Owned>(make_move: pure fn(edit Garden) -> R) -> R? {
   seen = @garden
   outcome = @saved.change(it => if it == seen { some(make_move(edit it)) } else { none })
   if outcome is none { say_it_changed() } else if @is_unreadable { replace_refused_save() }
+
+  // A slot with unsaved moves won't write over a save that has changed since, even to nothing. But
+  // a player may well clear the site's data to make room, and then there's no other garden to
+  // spare.
+  if @is_unsaved and Storage.get(:local, save_key) is none { @saved.set(@garden) }
   outcome
 }
 
