@@ -1,0 +1,62 @@
+#!/usr/bin/env node
+// A diagram's row labels can be read without the zoom, and it's plain which row each one names.
+import { expectNone, inChromium } from "./support/chromium.mjs"
+
+// This runs in the page, and goes by what's on the screen.
+function faultsInDiagrams() {
+  const faults = []
+  const overlap = (a, b) => a.left < b.right && b.left < a.right && a.top < b.bottom && b.top < a.bottom
+  const holds = (a, b) => a.left <= b.left && b.right <= a.right && a.top <= b.top && b.bottom <= a.bottom
+  const boxes = (within, selector) => [...within.querySelectorAll(selector)].map(it => it.getBoundingClientRect())
+  const genes = Math.max(...[...document.querySelectorAll(".diagram")].map(it => boxes(it, ".tile").length))
+
+  for (const sheet of document.querySelectorAll(".diagram")) {
+    const [frame] = boxes(sheet, ".zoomable-frame")
+    const rows = boxes(sheet, "rect[x='12']")
+    const drawn = boxes(sheet, ".original, .offshoot > *, .tile, .segment, button")
+    const labels = [...sheet.querySelectorAll(".era")]
+    if (labels.length === 0 || labels.length !== rows.length) faults.push("the labels and the rows don't pair up")
+
+    for (const [i, label] of labels.entries()) {
+      const words = document.createTreeWalker(label, NodeFilter.SHOW_TEXT).nextNode()
+      const holder = words.parentElement
+      const size = parseFloat(getComputedStyle(holder).fontSize) * (holder.getScreenCTM?.().a ?? 1)
+      if (size < 11) faults.push(`"${words.data}" is in type of ${size.toFixed(1)} pixels`)
+
+      // A space may hang past the end of its line, so each word is measured by itself.
+      const range = document.createRange()
+      const pieces = [...words.data.matchAll(/\S+/g)].flatMap(word => {
+        range.setStart(words, word.index)
+        range.setEnd(words, word.index + word[0].length)
+        return [...range.getClientRects()]
+      })
+
+      const is = (test, fault) => { if (pieces.some(test)) faults.push(`"${words.data}" ${fault}`) }
+      is(it => !holds(frame, it) || !holds(label.getBoundingClientRect(), it), "is cut off")
+      is(it => drawn.some(other => overlap(it, other)), "covers something")
+      is(it => it.top < rows[i].top || it.bottom > rows[i].bottom, "isn't level with its row")
+    }
+
+    // The picture has 44 units for each of 12 genes or more, and 340 for its margins. A tile has 30.
+    const leastTile = frame.width * 30 / (44 * Math.max(12, genes) + 340)
+    if (boxes(sheet, ".card-back").some(it => it.width < leastTile - 0.05)) faults.push("the tiles have shrunk")
+    if (frame.width < sheet.clientWidth - 33) faults.push("the picture doesn't fill its sheet")
+  }
+
+  return faults
+}
+
+await inChromium(async tab => {
+  await tab.open()
+  await tab.resize(390)
+  await tab.click("Hatch their brood", "Raise Pip")
+  await tab.pick("Any new breed")
+  await tab.click("The pair", "Best pair", "Hatch their brood")
+  const withFig = await tab.saved()
+
+  for (const name of ["Pip", "W".repeat(16)]) {
+    await tab.open({ ...withFig, nicknames: [[3, name]] })
+    await tab.click("Nursery", "Fig's strand diagram")
+    expectNone(await tab.run(faultsInDiagrams), `Fig, child of ${name}`)
+  }
+})
