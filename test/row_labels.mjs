@@ -1,5 +1,6 @@
 #!/usr/bin/env node
 // A diagram's row labels can be read without the zoom, and it's plain which row each one names.
+import { readFileSync } from "node:fs"
 import { expectNone, inChromium } from "./support/chromium.mjs"
 
 // This runs in the page, and goes by what's on the screen.
@@ -54,9 +55,20 @@ await inChromium(async tab => {
   await tab.click("The pair", "Best pair", "Hatch their brood")
   const withFig = await tab.saved()
 
-  for (const name of ["Pip", "W".repeat(16)]) {
-    await tab.open({ ...withFig, nicknames: [[3, name]] })
-    await tab.click("Nursery", "Fig's strand diagram")
-    expectNone(await tab.run(faultsInDiagrams), `Fig, child of ${name}`)
+  // This is `overgrown(1)` from gardens.tests. Echo 8 wears 18 genes, whose repeats take nine rows.
+  const withEcho = JSON.parse(readFileSync(new URL("support/nine_rows.json", import.meta.url)))
+
+  for (const [garden, subject] of [[withFig, "Fig (brood 2)"], [withEcho, "Echo 8 (brood 84)"]]) {
+    for (const name of [null, "W".repeat(16), "🐛".repeat(16), "虫".repeat(16), "שלום", "a b c d e f g hi"]) {
+      // All who hatched before the last brood get the name, so that every parent has it.
+      const ids = Array.from({ length: name ? (garden.broods - 1) * 4 : 0 }, (_, i) => i + 3)
+      await tab.open({ ...garden, nicknames: ids.map(id => [id, name]) })
+      await tab.click("Strands")
+      await tab.pick(subject)
+      for (const width of [390, 480, 720, 960, 1280, 1920]) {
+        await tab.resize(width)
+        expectNone(await tab.run(faultsInDiagrams), `${subject} at ${width} wide, with ${name ?? "no names"}`)
+      }
+    }
   }
 })
