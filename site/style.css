@@ -37,7 +37,7 @@ h2, h3, .credit, .caption p, .diagram small, .diagram p { white-space: pre-wrap;
 
 /* Toasts and the keyboard's focus keep clear of the warning that moves aren't saved. */
 :root:has(.unsaved) { scroll-padding-bottom: 7rem }
-:root:has(.unsaved) .toasts { --toasts-inset: auto 1rem 7rem auto }
+.toasts.lifted { --toasts-inset: 1rem 1rem auto auto }
 
 /* A gene has the same colors on a body and on a strand. */
 .form-bare { --skin: #eadcf8; --marks: #a37ad6 }

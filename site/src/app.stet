@@ -54,7 +54,7 @@ view Page() {
     <Renaming/>
     <GeneName/>
     <tooltips.Tooltips/>
-    <toasts.ToastList/>
+    <toasts.ToastList class.lifted={game.is_unsaved}/>
     <dialog.ConfirmDialog/>
   </div>
   if game.is_unsaved {

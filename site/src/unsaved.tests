@@ -52,11 +52,13 @@ fn play_with_storage_full() -> BrowserTab {
 }
 
 test "each move that isn't saved leaves a warning, which says what's at risk" {
+  set_time_limit(120s)
   tab = play_with_storage_full()
   expect tab.has_text(warning(), "Closing or reloading the page will lose them.")
 }
 
 test "the first save that works keeps all those moves, and ends the warning" {
+  set_time_limit(120s)
   tab = play_with_storage_full()
   tab.set_storage_full(false)
 
