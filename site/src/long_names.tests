@@ -22,11 +22,7 @@ fn open_with_long_name(garden: Garden) -> (BrowserTab, Text) {
 fn expect_clear(tab: BrowserTab, name: Str, frame: Str, place: Str, others: Str) {
   target = css("{frame} {place}")
   expect tab.has_text(target, name) and all_fit(tab, frame, place)
-  expect not tab.overflows_horizontally(css("html"))
-
-  // SVG text has no box of its own to spill out of, and Chromium reports even a short one as
-  // spilling.
-  if not place.ends_with(" text") { expect not tab.overflows_horizontally(target) }
+  expect not tab.overflows_horizontally(css("html")) and not tab.overflows_horizontally(target)
 
   box = tab.bounding_box(target)
   neighbors = tab.bounding_boxes(css("{frame} :is({others})"))
@@ -50,8 +46,8 @@ test "the longest name fits on the branch, on The pair and in a diagram's row" {
   tab.click("Strands")
   tab.type("Caterpillar", "Fig (brood 2)")
   sheet = "[data-strand=worn]"
-  expect_clear(tab, name, "{sheet} svg[role=img]", ".era:nth-child(1 of .era) text", "path, rect")
-  expect_clear(tab, name, sheet, ".era:nth-child(1 of .era) text", "button")
+  expect_clear(tab, name, "{sheet} .tree", ".era:nth-child(1 of .era) p", "path, rect")
+  expect_clear(tab, name, sheet, ".era:nth-child(1 of .era) p", "button")
   expect_clear(tab, name, sheet, "header small", "h2, li, button")
 
   // The carried strand has no long label, and still lines up with the worn one.
@@ -84,15 +80,16 @@ test "it fits in the nursery, on the other screens, and in the questions" {
   }
 }
 
-test "a diagram goes back to its old size when a long name goes" {
+test "a long name makes its row taller and moves no tile, and the row shrinks when it goes" {
   tab = open_garden(with_pips_brood())
   tab.click("Strands")
   tab.type("Caterpillar", "Fig (brood 2)")
-  before = middles(tab, ".diagram .swatch")
+  (tiles, bands) = (middles(tab, ".diagram .swatch"), tab.bounding_boxes(css(".band")))
   tab.store(:local, "garden", json.encode(renamed(with_pips_brood(), pip, "W".repeat(16))))
-  expect middles(tab, ".diagram .swatch")[0] > before[0]
+  for i, x in middles(tab, ".diagram .swatch") { expect are_in_line(x, tiles[i]) }
+  expect tab.bounding_boxes(css(".band"))[0].height > bands[0].height
   tab.store(:local, "garden", json.encode(with_pips_brood()))
-  expect middles(tab, ".diagram .swatch") == before
+  expect middles(tab, ".diagram .swatch") == tiles and tab.bounding_boxes(css(".band")) == bands
 }
 
 test "the spaces inside a name all show" {
@@ -102,11 +99,11 @@ test "the spaces inside a name all show" {
   places: List<Text> = [
     ".adult.chosen:first-child h3",
     "[data-strand=worn] header small",
-    "[data-strand=worn] .era:nth-child(1 of .era) text",
+    "[data-strand=worn] .era:nth-child(1 of .era) span",
   ]
 
   var widths = List<List<F64>>()
-  for name in ["Madam Boots", "Madam      Boots"] {
+  for name in ["Mr Fig", "Mr      Fig"] {
     tab.store(:local, "garden", json.encode(renamed(with_pips_brood(), pip, name)))
     widths.push(places.map(it => tab.bounding_box(css(it)).width))
   }

@@ -1,6 +1,7 @@
 // Opens the built site in Chromium, for what a page test can't set or measure.
 import { spawn } from "node:child_process"
-import { mkdtempSync, readFileSync, rmSync } from "node:fs"
+import { readFileSync } from "node:fs"
+import { mkdtemp, rm } from "node:fs/promises"
 import { createServer } from "node:http"
 import { tmpdir } from "node:os"
 import { extname, join } from "node:path"
@@ -105,7 +106,7 @@ export function expectNone(faults, where) {
 export async function inChromium(test) {
   const server = createServer(serve)
   await new Promise(resolve => server.listen(0, "127.0.0.1", resolve))
-  const profile = mkdtempSync(join(tmpdir(), "caterpillars-"))
+  const profile = await mkdtemp(join(tmpdir(), "caterpillars-"))
   const flags = ["--headless", "--remote-debugging-pipe", "--force-prefers-reduced-motion", `--user-data-dir=${profile}`]
   if (process.env.STET_NO_BROWSER_SANDBOX) flags.push("--no-sandbox")
   const browser = spawn(process.env.CHROME_PATH ?? process.env.CHROME ?? "chromium", flags, {
@@ -128,6 +129,8 @@ export async function inChromium(test) {
     browser.kill()
     await ended
     server.close()
-    rmSync(profile, { recursive: true, force: true, maxRetries: 10 })
+
+    // Its helpers may go on writing there for a moment.
+    await rm(profile, { recursive: true, force: true, maxRetries: 10 })
   }
 }

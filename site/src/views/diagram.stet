@@ -7,7 +7,7 @@ import ../rules/repeats { Repeat, repeats }
 import ../screens
 import ./picker { Picker }
 import ./portrait { Features }
-import ./repeat_tree { RepeatTree, margin_for }
+import ./repeat_tree { RepeatTree }
 
 pub view Diagram() {
   everyone = game.garden.everyone()
@@ -33,7 +33,6 @@ pub view Diagram() {
 view Sheet(subject: Caterpillar, strand: [Gene], is_worn: Bool) {
   kind = if is_worn { "worn" } else { "carried" }
   room = max(12, max(subject.worn.size, subject.carried.size))
-  margin = max(margin_for(subject.worn), margin_for(subject.carried))
 
   <section class="diagram paper" data-strand={kind}>
     <header>
@@ -46,7 +45,7 @@ view Sheet(subject: Caterpillar, strand: [Gene], is_worn: Bool) {
       <Features strand={strand}/>
     </header>
     <Zoomable label="Diagram of the {kind} strand">
-      <RepeatTree strand={strand} room={room} margin={margin} shows_body={is_worn}/>
+      <RepeatTree strand={strand} room={room} shows_body={is_worn}/>
     </Zoomable>
     <details>
       <summary>"The {kind} strand's repeats in words"</summary>

@@ -65,11 +65,13 @@ fn number(tab: BrowserTab, selector: Str, name: Str) -> Int {
 
 // Returns the label of each band that's at this height.
 fn eras_at(tab: BrowserTab, sheet: Str, y: Int) -> List<Text> {
+  bands = tab.bounding_boxes(css("{sheet} .band"))
+  words = tab.bounding_boxes(css("{sheet} .era p"))
   var labels = List<Text>()
   for i, label in tab.texts(css("{sheet} .era")) {
-    era = "{sheet} .era:nth-child({i + 1} of .era)"
-    (top, height) = (number(tab, "{era} rect", "y"), number(tab, "{era} rect", "height"))
-    expect top < number(tab, "{era} text", "y") < top + height
+    band = "{sheet} .band:nth-child({i + 1} of .band)"
+    (top, height) = (number(tab, band, "y"), number(tab, band, "height"))
+    expect bands[i].y < words[i].y + words[i].height / 2.0 < bands[i].y + bands[i].height
     if top <= y <= top + height { labels.push(label) }
   }
 

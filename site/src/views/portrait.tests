@@ -67,5 +67,6 @@ test "no frame cuts off a segment of the longest caterpillar" {
   expect all_fit(tab, ".scene", ".segment")
 
   tab.click(css(".adult[aria-label='{name}'] [aria-label$=diagram]"))
-  expect all_fit(tab, "[data-strand=worn] svg[role=img]", ":is(.segment, .tile, .offshoot, .era)")
+  expect all_fit(tab, "[data-strand=worn] svg[role=img]", ":is(.segment, .tile, .offshoot, .band)")
+  expect all_fit(tab, "[data-strand=worn] .tree", ".era p")
 }

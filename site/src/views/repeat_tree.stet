@@ -8,61 +8,74 @@ import ./creature { Body, Perch }
 import ./portrait { describe }
 import ./strand { Thread, Tiles }
 
-const least_margin = 230
+// The labels are in the margin, and the bands begin just past them.
+const margin = 230
+const label_width = margin + 8
+const band_left = 12
+
 const lane_height = 18
 const era_gap = 8
 const corner = 10
 const tile_bottom = 23
 
-// How wide each label was when it was drawn. A player's name may be in any script, and the font
-// is the device's, so that can't be worked out.
-var label_widths = Map<Text, Int>()
+pub view RepeatTree(strand: [Gene], room: Int, shows_body: Bool) {
+  // How tall each label came out, in the drawing's units. A player's name may be in any script,
+  // and the font is the device's, so that can't be worked out.
+  var label_heights = Map<Origin, Int>()
 
-fn measure(label: Str, element: SVGTextElement) {
-  @label_widths[label] = element.get_computed_text_length().to_int_clamped(0, Int.max_value())
-}
+  fn measure(origin: Origin, label: HTMLElement) {
+    box = label.get_bounding_client_rect()
+    if (box.height / box.width * F64(label_width)).ceil().to_int() is some(height) {
+      @label_heights[origin] = height
+    }
+  }
 
-// Returns how much room the labels of this strand's diagram need on its left.
-pub fn margin_for(strand: [Gene]) -> Int {
-  widths = repeats(strand).filter_map(it => @label_widths.get(origin_label(it.origin)))
-  max(least_margin, (widths.max() else 0) + 12)
-}
+  fn follow_size(origin: Origin, label: HTMLElement) {
+    ResizeObserver(_ => measure(origin, label)).observe(label)
+  }
 
-pub view RepeatTree(strand: [Gene], room: Int, margin: Int, shows_body: Bool) {
-  eras = eras_of(repeats(strand))
+  eras = eras_of(repeats(strand), @label_heights)
+  width = margin + room * pitch + 110
   top = if shows_body { -178 } else { -32 }
   bottom = (eras.last()?.bottom() else tile_bottom) + 22
 
-  <svg
-    viewBox="{-margin} {top} {margin + room * pitch + 110} {bottom - top + 8}"
-    role="img"
-    aria-label={describe(strand)}
-  >
-    if shows_body {
-      <g transform="translate(0 -88)"><Perch genes={strand.size}/><Body strand={strand}/></g>
-    }
-    for era in eras {
-      label = origin_label(era.origin)
-      <g class="era">
-        <text key={label} y={era.top + era.height() / 2 + 5} on.mount={measure(label, element)}>
-          {label}
-        </text>
-        <rect x="12" y={era.top} width={strand.size * pitch + 14} height={era.height()} rx="10"/>
-      </g>
-    }
-    for at, gene in strand key at {
-      if gene.history.is_empty() {
-        <path class="original" d="M{column_x(at)} {tile_bottom}V{bottom}"/>
+  <div class="tree" style.--units-across={width} style.--label-width={label_width}>
+    <svg
+      viewBox="{-margin} {top} {width} {bottom - top + 8}"
+      role="img"
+      aria-label={describe(strand)}
+    >
+      if shows_body {
+        <g transform="translate(0 -88)"><Perch genes={strand.size}/><Body strand={strand}/></g>
       }
-    }
-    for era in eras {
-      for lane, repeat in era.repeats {
-        <Offshoot repeat={repeat} y={era.top + (lane + 1) * lane_height}/>
+      for era in eras {
+        <rect
+          class="band"
+          x={band_left}
+          y={era.top}
+          width={strand.size * pitch + 14}
+          height={era.height}
+          rx="10"
+        />
       }
+      for at, gene in strand key at {
+        if gene.history.is_empty() {
+          <path class="original" d="M{column_x(at)} {tile_bottom}V{bottom}"/>
+        }
+      }
+      for era in eras {
+        for lane, repeat in era.repeats { <Offshoot repeat={repeat} y={era.lane_y(lane)}/> }
+      }
+      <Thread genes={strand.size}/>
+      <Tiles strand={strand}/>
+    </svg>
+    // The labels aren't in the SVG, so they don't shrink with it, and they wrap instead.
+    for era in eras {
+      <div class="era" style.--top={era.top - top} style.--height={era.height} aria-hidden="true">
+        <p on.mount={follow_size(era.origin, element)}><span>{origin_label(era.origin)}</span></p>
+      </div>
     }
-    <Thread genes={strand.size}/>
-    <Tiles strand={strand}/>
-  </svg>
+  </div>
 }
 
 view Offshoot(repeat: Repeat, y: Int) {
@@ -79,13 +92,17 @@ fn column_x(at: Int) -> Int { (at + 1) * pitch }
 
 // The band for the repeats that began together. Each has a lane of its own there, so that no line
 // runs along another, or through another's dot.
-data Era { key origin: Origin, top: Int, repeats: List<Repeat> }
+data Era { key origin: Origin, top: Int, height: Int, repeats: List<Repeat> }
 
-fn Era.height(self) -> Int { (@repeats.size + 1) * lane_height }
-fn Era.bottom(self) -> Int { @top + @height() }
+fn Era.bottom(self) -> Int { @top + @height }
+
+// The lanes keep to the middle of a band that has grown to hold its label.
+fn Era.lane_y(self, lane: Int) -> Int {
+  @top + (@height - (@repeats.size - 1) * lane_height) / 2 + lane * lane_height
+}
 
 // Time runs upward, so the newest comes first.
-fn eras_of(found: [Repeat]) -> List<Era> {
+fn eras_of(found: [Repeat], label_heights: Map<Origin, Int>) -> List<Era> {
   // These don't go by their labels, since a brood's two parents may have been given the same name.
   var groups = Map<Origin, List<Repeat>>()
   for repeat in found.sorted_by(it => if it.origin is :slip(brood, _) { -brood } else { 0 }) {
@@ -96,7 +113,8 @@ fn eras_of(found: [Repeat]) -> List<Era> {
   var eras = List<Era>()
   for origin, together in groups {
     top = (eras.last()?.bottom() else tile_bottom) + era_gap
-    eras.push(Era { origin, top, repeats: together })
+    height = max((together.size + 1) * lane_height, label_heights.get(origin) else 0)
+    eras.push(Era { origin, top, height, repeats: together })
   }
 
   eras
