@@ -2,7 +2,7 @@
 // In a high-contrast theme, the words in the page's pictures stand out from what's behind them.
 import { expectNone, inChromium } from "./support/chromium.mjs"
 
-// The next three run in the page. This finds each piece of text in `pictures`.
+// The functions that go to `tab.run` run in the page. This finds each piece of text in `pictures`.
 function findWords(pictures) {
   const walker = document.createTreeWalker(document.body, NodeFilter.SHOW_TEXT)
   window.words = []
@@ -68,19 +68,30 @@ async function setTheme(tab, theme) {
   await tab.settle()
 }
 
+function shadesOfGenes() {
+  return [...document.querySelectorAll(".skin, .swatch")].map(it => getComputedStyle(it).fill).join()
+}
+
 await inChromium(async tab => {
   await tab.open()
   await tab.resize(1280, 800, 2)
   await tab.click("Hatch their brood")
-  for (const theme of ["dark", "light"]) {
-    await setTheme(tab, theme)
-    const measured = []
-    for (const screen of ["The pair", "Strands"]) {
-      await tab.click(screen)
-      measured.push(...await expectContrast(tab, ".slider, .era", `${screen}, in a ${theme} theme`))
-    }
+  const measured = []
+  for (const screen of ["The pair", "Nursery", "Strands", "Night trail", "Field guide", "How it works"]) {
+    await tab.click(screen)
+    await tab.send("Emulation.setEmulatedMedia", { features: [] })
+    const shades = await tab.run(shadesOfGenes)
 
-    const expected = ["worn", "carried", "Brood 1, in Burdock", "Long ago, in the wild"]
-    expectNone(expected.filter(it => !measured.includes(it)), "These weren't found")
+    // The help is a dialog, which lies over the rest.
+    const pictures = screen === "How it works" ? "dialog :is(svg, .legend)" : "svg, figure, .zoomable-frame"
+    for (const theme of ["dark", "light"]) {
+      await setTheme(tab, theme)
+      const where = `${screen}, in a ${theme} theme`
+      measured.push(...await expectContrast(tab, pictures, where))
+      if (await tab.run(shadesOfGenes) !== shades) expectNone(["the genes have changed shade"], where)
+    }
   }
+
+  const expected = ["worn", "carried", "Brood 1, in Burdock", "Long ago, in the wild", "horn bud"]
+  expectNone(expected.filter(it => !measured.includes(it)), "These weren't found")
 })
