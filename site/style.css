@@ -52,6 +52,11 @@ h2, h3, .credit, .caption p, .diagram small, .diagram p { white-space: pre-wrap;
   * { animation: none !important; transition: none !important }
 }
 
+/* A high-contrast theme changes what's behind an SVG, but not the fill of its words. */
+@media (forced-colors: active) {
+  svg text { fill: CanvasText !important }
+}
+
 @media (max-width: 480px) {
   [role="tablist"] { gap: 0; justify-content: space-between }
   [role="tab"] { font-size: 0.875rem }
