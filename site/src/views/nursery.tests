@@ -1,6 +1,6 @@
 import test_tabs { BrowserTab, css, open_tab, wait }
 import ../gardens { open_garden }
-import ../reading { drawn }
+import ../reading { all_fit, drawn }
 import ../rules/garden { with_young_pip }
 
 with test_tabs
@@ -133,4 +133,18 @@ test "each leaf shows the odds for its own pattern" {
   tab = open_garden(with_young_pip(genes, "zL wL sL"))
   tab.click("Nursery")
   expect tab.texts(of_pip(".odds")).join(", ") == odds
+}
+
+test "each youngster's buttons lie inside its card, however narrow that is" {
+  set_time_limit(120s)
+  tab = hatched()
+  tab.type("Aim for", each("Nothing", "Any new breed"))
+  for width in [320, 360, 720, 1080] {
+    tab.resize(width, 800)
+    expect not tab.overflows_horizontally(css("html"))
+    expect not tab.overflows_horizontally(css(".youngster footer button"))
+    for name in ["Pip", "Mallow", "Quince", "Tansy"] {
+      expect all_fit(tab, "[aria-label='Young {name}']", "button")
+    }
+  }
 }
