@@ -1,4 +1,4 @@
-.plates { display: grid; grid-template-columns: repeat(auto-fill, minmax(17rem, 1fr)); gap: 12px }
+.plates { display: grid; grid-template-columns: repeat(auto-fill, minmax(min(17rem, 100%), 1fr)); gap: 12px }
 .plate { display: grid; grid-row: span 3; grid-template-rows: subgrid; gap: 2px; padding: 12px 14px }
 .plate:hover { --ripple: 0.6s }
 .plate p { font-size: 0.85rem }

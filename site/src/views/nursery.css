@@ -6,11 +6,15 @@ header :global(.features) { flex: 1 1 7rem }
 
 h2 { font-size: 1.3rem }
 .news { font-size: 0.85rem; color: var(--muted-foreground) }
-footer { display: flex; align-items: center; gap: 6px; min-height: 3.7rem }
+
+/* In a narrow card the buttons wrap, and leave room between their rows for the Best tag. */
+footer { display: flex; flex-wrap: wrap; align-items: center; gap: 0.9rem 6px; min-height: 3.7rem }
+
 .onward { display: flex; margin: 14px auto 0 }
 
+/* A leaf has room for its longest odds, so that new ones don't make the row wrap. */
 .leaf {
-  flex: 1;
+  flex: 1 1 5.25rem;
   flex-direction: column;
   gap: 0;
   height: auto;
@@ -26,8 +30,10 @@ footer { display: flex; align-items: center; gap: 6px; min-height: 3.7rem }
 .leaf.risky { background: #f3ecd6; color: #54482a }
 .leaf.risky .odds { color: #9c2b14 }
 .leaf.spent { filter: grayscale(1) }
-.raise { align-self: stretch; height: auto; background: var(--primary); color: white }
 .leaf[aria-disabled="false"]:hover, .raise:enabled:hover { filter: brightness(0.94) }
+
+/* Raise keeps to the far end, so that half of a double click can't land on the seats that follow it. */
+.raise { align-self: stretch; height: auto; min-height: 2.75rem; margin-left: auto; background: var(--primary); color: white }
 
 /* Advice comes and goes without moving a button. */
 .outlook { display: flex; align-items: center; justify-content: space-between; margin-bottom: 8px; font-size: 0.85rem }

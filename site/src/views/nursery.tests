@@ -148,3 +148,11 @@ test "each youngster's buttons lie inside its card, however narrow that is" {
     }
   }
 }
+
+test "a double click on a Raise that has wrapped doesn't also choose a parent" {
+  tab = hatched()
+  tab.resize(each(320, 720, 1080), 800)
+  tab.double_click("Raise Pip")
+  expect tab.texts(css(".adult h3"))[0] == "Pip"
+  expect tab.texts(css(".adult.chosen h3")) == ["Burdock", "Sorrel"]
+}

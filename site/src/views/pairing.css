@@ -5,7 +5,7 @@ h2 small { font-size: 0.95rem; font-style: italic; font-weight: 400 }
 .nudges { display: grid; grid-template-columns: 1fr auto 1fr; align-items: center; align-content: start; gap: 2px 8px }
 .nudges button:first-child { justify-self: end }
 .why { grid-column: 1 / -1; min-height: 1lh; text-align: center; font-size: 0.85rem; color: var(--muted-foreground) }
-.slip { min-width: 10rem; text-align: center; font-weight: 600 }
+.slip { min-width: min(10rem, 50vw); text-align: center; font-weight: 600 }
 .outcomes { display: grid; align-content: start; gap: 6px; margin-top: 4px; padding-top: 6px; border-top: 1px dashed #d3c7a9 }
 .outcomes svg { display: block; width: 100%; margin-bottom: 2px }
 .ledger { font-size: 0.85rem; color: var(--muted-foreground) }
