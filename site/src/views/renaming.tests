@@ -1,5 +1,8 @@
+import json
 import test_tabs { BrowserTab, css, open_tab, role }
+import ../gardens { late_game }
 import ../names { expect_mother_on_strands }
+import ../rules/garden { renamed }
 import ../saves { save_before_names }
 
 with test_tabs
@@ -150,4 +153,55 @@ test "a name that's typed for one Pip isn't given to the Pip of another tab's ne
   expect first.has_text(css(".toasts"), "The garden has changed in another tab")
   expect first.count(css("dialog")) == 0
   expect_pip_is_called(first, "Pip")
+}
+
+test "a name with nothing visible in it gives back the first" {
+  tab = open_with_sir_boots()
+  rename(tab, "Sir Boots", each("\u{200b}", "\u{2800}", "\u{3164}", "\u{200b} \u{200b}"))
+  expect_pip_is_called(tab, "Pip")
+}
+
+test "ordinary names in any script, and emoji, show as they were typed" {
+  set_time_limit(120s)
+  tab = open_with_pip()
+  var was = "Pip"
+  for name in ["Zoë", "Nguyễn", "שלום", "हिन्दी", "👨\u{200d}👩\u{200d}👧"] {
+    rename(tab, was, name)
+    expect_pip_is_called(tab, name)
+    was = name
+  }
+}
+
+const reversing = "\u{202e}abc"
+const towering = "e" + "\u{301}".repeat(40)
+
+test "a name that would reverse or cover other text is refused, and the box says why" {
+  (name, why) = each(
+    (reversing, "That has a hidden character that could turn the words around it backward."),
+    (towering, "That could cover other words: a letter has 4 accents or marks at most."),
+  )
+  tab = open_with_sir_boots()
+  saved = tab.stored(:local, "garden")
+  rename(tab, "Sir Boots", name)
+  expect tab.stored(:local, "garden") == saved
+  expect tab.texts(css("dialog [role=alert]")) == [why] and tab.is_focused("Name")
+}
+
+test "a garden that was saved with such names opens, shows none of them, and can be renamed" {
+  set_time_limit(120s)
+  var saved = json.encode(renamed(renamed(renamed(late_game(), 3, "#1"), 7, "#2"), 11, "#3"))
+  for i, name in ["\u{200b}", reversing, towering] { saved = saved.replace("#{i + 1}", name) }
+  tab = open_tab("/")
+  tab.store(:local, "garden", saved)
+  tab.reload()
+  expect tab.count(css(".alert")) == 0
+  expect tab.texts(css(".adult h3")) == ["Damson", "Bobbin", "Pip", "Burdock", "Sorrel", "Teasel"]
+  tab.click("Damson's strand diagram")
+  expect tab.texts(css("[data-strand=worn] .era"))[..2] == ["Brood 3, in Bobbin", "Brood 2, in Pip"]
+
+  for was in ["Pip", "Bobbin", "Damson"] { rename(tab, was, "Sir Boots") }
+  tab.reload()
+  expect tab.count(css(".alert")) == 0
+  expect tab.texts(css(".adult h3"))
+    == ["Sir Boots", "Sir Boots", "Sir Boots", "Burdock", "Sorrel", "Teasel"]
 }
