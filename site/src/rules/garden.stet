@@ -11,7 +11,7 @@ import ./caterpillar {
 import ./dice { Roll }
 import ./feeding { smudge }
 import ./gene { Gene, Pattern, Strand }
-import ./nickname { Naming, Nickname }
+import ./nickname { Naming, Nickname, is_fit_to_show }
 import ./prospects { lineup_chance, no_knot_does_better, ranking, two_best }
 import ./repeats { smudging_keeps_traces }
 import ./trade { Crossing }
@@ -401,11 +401,16 @@ pub fn Garden.release(edit self, id: Size) {
 
 // What the player knows a caterpillar as.
 pub fn Garden.name_of(self, caterpillar: Caterpillar) -> Text {
+  // Whatever has been typed or saved, no name that's shown can spoil the page.
+  claim result == caterpillar.name or is_fit_to_show(result)
+
   @nicknames.get(caterpillar.id) else caterpillar.name
 }
 
 // The same, for a parent that a birth or a repeat recalls by the name that it hatched with.
 pub fn Garden.name_of_parent(self, hatched_as: Str) -> Text {
+  claim result == hatched_as or is_fit_to_show(result)
+
   for id, nickname in @nicknames {
     if name_for(id) == hatched_as { return nickname }
   }
