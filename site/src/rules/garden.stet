@@ -401,21 +401,23 @@ pub fn Garden.release(edit self, id: Size) {
 
 // What the player knows a caterpillar as.
 pub fn Garden.name_of(self, caterpillar: Caterpillar) -> Text {
-  // Whatever has been typed or saved, no name that's shown can spoil the page.
-  claim result == caterpillar.name or is_fit_to_show(result)
-
-  @nicknames.get(caterpillar.id) else caterpillar.name
+  if @nicknames.get(caterpillar.id) is some(name) and is_fit_to_show(name) { return name }
+  caterpillar.name
 }
 
 // The same, for a parent that a birth or a repeat recalls by the name that it hatched with.
 pub fn Garden.name_of_parent(self, hatched_as: Str) -> Text {
-  claim result == hatched_as or is_fit_to_show(result)
-
   for id, nickname in @nicknames {
-    if name_for(id) == hatched_as { return nickname }
+    if name_for(id) == hatched_as and is_fit_to_show(nickname) { return nickname }
   }
 
   hatched_as
+}
+
+// Whatever has been typed or saved, no name that's shown can spoil the page.
+pub proof fn every_name_is_fit_to_show(garden: Garden, one: Caterpillar, parent: Str) {
+  claim garden.name_of(one) == one.name or is_fit_to_show(garden.name_of(one))
+  claim garden.name_of_parent(parent) == parent or is_fit_to_show(garden.name_of_parent(parent))
 }
 
 // A birth or a repeat calls a parent just what its own card does, whoever else shares the name.

@@ -141,7 +141,7 @@ pub fn with_adults(strands: [Text]) -> Garden {
 }
 
 pub fn renamed(take garden: Garden, id: Size, typed: Str) -> Garden {
-  garden.rename(id, read_name(typed) else panic("{typed} is too long"))
+  garden.rename(id, read_name(typed) catch _ { panic("{typed} was refused") })
   garden
 }
 

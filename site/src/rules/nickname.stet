@@ -9,23 +9,33 @@ pub const max_characters = 16
 pub const max_marks = 4
 pub const max_parts = 10
 
+// This is what a save may hold. An older one may have a name that isn't fit to show, and has to
+// open.
 pub type Nickname = Text where not it.is_empty() and unicode.grapheme_count(it) <= max_characters
 
-// `hatched_with` asks for the name that the caterpillar had at first.
-pub type Naming = hatched_with | nickname(Nickname)
+pub type FitName = Nickname where is_fit_to_show(it)
 
-// Reads what a player has typed, and returns none if it's too long.
-pub fn read_name(typed: Str) -> Naming? {
+// `hatched_with` asks for the name that the caterpillar had at first.
+pub type Naming = hatched_with | nickname(FitName)
+
+pub type Refusal = too_long | sets_direction | piles_marks | chains_parts
+
+// Reads what a player has typed.
+pub fn read_name(typed: Str) -> Naming {
   spec trimmed = unicode.trim(typed)
-  claim match result {
-    none => unicode.grapheme_count(trimmed) > 16
-    some(:hatched_with) => trimmed.is_empty()
-    some(:nickname(name)) => name == trimmed and unicode.grapheme_count(name) <= 16
+  claim fails
+    == (has_ink(trimmed) and (unicode.grapheme_count(trimmed) > 16 or not is_fit_to_show(trimmed)))
+  claim if succeeds {
+    if result is :nickname(name) { name == trimmed } else { not has_ink(trimmed) }
   }
 
   name = unicode.trim(typed)
-  if name.is_empty() { return :hatched_with }
-  :nickname(try Nickname.of(name))
+  if not has_ink(name) { return :hatched_with }
+  if unicode.grapheme_count(name) > max_characters { fail Refusal.too_long }
+  if sets_direction(name) { fail Refusal.sets_direction }
+  if piles_marks(name) { fail Refusal.piles_marks }
+  if chains_parts(name) { fail Refusal.chains_parts }
+  :nickname(name)
 }
 
 // Whether a name can be seen, and can neither reverse nor cover the text around it.

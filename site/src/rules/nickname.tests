@@ -1,18 +1,18 @@
 test "spaces of any kind are dropped at the ends, and kept inside" {
-  expect read_name("  Sir Boots ") is some(:nickname("Sir Boots"))
-  expect read_name("\u{a0}Sir  Boots\u{3000}") is some(:nickname("Sir  Boots"))
-  expect read_name(each("", "   ", "\t\u{a0}")) is some(:hatched_with)
+  expect read_name("  Sir Boots ") is :nickname("Sir Boots")
+  expect read_name("\u{a0}Sir  Boots\u{3000}") is :nickname("Sir  Boots")
+  expect read_name(each("", "   ", "\t\u{a0}")) is :hatched_with
 }
 
 test "a name has 16 characters at most, not counting the spaces that are dropped" {
-  expect read_name("Marmalade Moonbow") is none
-  expect read_name(" Marmalade Sunset ") is some(:nickname("Marmalade Sunset"))
+  expect read_name("Marmalade Moonbow") fails Refusal.too_long
+  expect read_name(" Marmalade Sunset ") is :nickname("Marmalade Sunset")
 }
 
 test "what looks like one character counts as one" {
   character = each("W", "ë", "e\u{308}", "虫", "🐛", "🇳🇿", "👩\u{200d}👩\u{200d}👧")
-  expect read_name(character.repeat(16)) is some(:nickname(name)) and name == character.repeat(16)
-  expect read_name(character.repeat(17)) is none
+  expect read_name(character.repeat(16)) is :nickname(name) and name == character.repeat(16)
+  expect read_name(character.repeat(17)) fails Refusal.too_long
 }
 
 test "ordinary names in any script, and emoji, are fit to show" {
@@ -69,4 +69,11 @@ test "one character can't be joined out of more than ten code points" {
       "👍" + "🏽".repeat(10),
     )
   )
+}
+
+test "any amount of nothing gives back the first name, and each flaw has its own refusal" {
+  expect read_name(each("\u{202e}", "\u{200b}".repeat(17))) is :hatched_with
+  expect read_name("\u{202e}abc") fails Refusal.sets_direction
+  expect read_name("e" + "\u{301}".repeat(40)) fails Refusal.piles_marks
+  expect read_name("🐛\u{200d}".repeat(40)) fails Refusal.chains_parts
 }

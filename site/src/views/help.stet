@@ -55,7 +55,7 @@ pub view Help(on.close) {
     </p>
     <p>
       <strong>"Names. "</strong>
-      "Press Rename to give any adult but the wild three a name of up to {max_characters} characters. An empty one gives back the name that it hatched with. The name shows everywhere, even on the strands of young that have already hatched, and stays there and in the field guide if you let the adult go. Names are saved with your garden, and change nothing else in it."
+      "Press Rename to give any adult but the wild three a name of up to {max_characters} characters. An empty or invisible one gives back the name that it hatched with. The name shows everywhere, even on the strands of young that have already hatched, and stays there and in the field guide if you let the adult go. Names are saved with your garden, and change nothing else in it."
     </p>
     <p class="muted">
       "The caterpillars are invented, but the slip is real. It's called unequal crossing over, and copied genes are how you came to tell red from green."

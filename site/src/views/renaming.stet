@@ -4,7 +4,7 @@ import widgets/dialog
 import ../game
 import ../rules/caterpillar { Caterpillar }
 import ../rules/garden { Garden }
-import ../rules/nickname { max_characters, read_name }
+import ../rules/nickname { Refusal, max_characters, max_marks, max_parts, read_name }
 
 // `garden` is the one that the player saw when the box opened.
 data Request { adult: Caterpillar, garden: Garden }
@@ -27,16 +27,16 @@ pub view Renaming() {
 
 view RenameBox(asked: Request, on.close) {
   var typed = asked.garden.name_of(asked.adult)
-  var is_refused = false
+  var refusal: Refusal? = none
 
   fn accept() {
-    if read_name(@typed) is some(naming) {
-      game.rename(asked.garden, asked.adult.id, naming)
-      on.close()
-    } else {
-      @is_refused = true
-      Window.focus("new-name")
+    naming = read_name(@typed) catch reason {
+      @refusal = reason
+      return Window.focus("new-name")
     }
+
+    game.rename(asked.garden, asked.adult.id, naming)
+    on.close()
   }
 
   <dialog.Dialog class="renaming" aria-labelledby="renaming-title" on.close={on.close()}>
@@ -48,18 +48,16 @@ view RenameBox(asked: Request, on.close) {
           id="new-name"
           autofocus
           autocomplete="off"
-          aria-invalid={@is_refused}
+          aria-invalid={@refusal is not none}
           aria-describedby="new-name-hint"
           value={edit @typed}
-          on.input={@is_refused = false}
+          on.input={@refusal = none}
           on.mount={element.select()}
         />
       </label>
       <div id="new-name-hint">
-        if @is_refused {
-          <p class="danger" role="alert">
-            "That's too long: a name has {max_characters} characters at most."
-          </p>
+        if @refusal is some(reason) {
+          <p class="danger" role="alert">{explain(reason)}</p>
         } else {
           <p class="muted">"Leave it empty to go back to {asked.adult.name}."</p>
         }
@@ -70,4 +68,14 @@ view RenameBox(asked: Request, on.close) {
       </footer>
     </form>
   </dialog.Dialog>
+}
+
+fn explain(refusal: Refusal) -> Text {
+  match refusal {
+    :too_long => "That's too long: a name has {max_characters} characters at most."
+    :sets_direction => "That has a hidden character that could turn the words around it backward."
+    :piles_marks =>
+      "That could cover other words: a letter has {max_marks} accents or marks at most."
+    :chains_parts => "That could cover other words: a character joins {max_parts} parts at most."
+  }
 }

@@ -179,6 +179,7 @@ test "a name that would reverse or cover other text is refused, and the box says
   (name, why) = each(
     (reversing, "That has a hidden character that could turn the words around it backward."),
     (towering, "That could cover other words: a letter has 4 accents or marks at most."),
+    ("🐛\u{200d}".repeat(40), "That could cover other words: a character joins 10 parts at most."),
   )
   tab = open_with_sir_boots()
   saved = tab.stored(:local, "garden")

@@ -23,8 +23,10 @@ path { fill: none; stroke-linecap: round }
   background: var(--band);
 }
 
+/* A character that's wider than the whole label mustn't reach the lines. */
 .era p {
   width: 100%;
+  overflow-x: clip;
   padding: 0.2em 0.3em;
   font-size: max(12px, 0.75rem, 18 * var(--unit));
   line-height: 1.15;
