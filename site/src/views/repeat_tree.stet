@@ -21,17 +21,13 @@ const tile_bottom = 23
 pub view RepeatTree(strand: [Gene], room: Int, shows_body: Bool) {
   // How tall each label came out, in the drawing's units. A player's name may be in any script,
   // and the font is the device's, so that can't be worked out.
-  var label_heights = Map<Origin, Int>()
+  var label_heights = List<Int>()
 
-  fn measure(origin: Origin, label: HTMLElement) {
-    box = label.get_bounding_client_rect()
-    if (box.height / box.width * F64(label_width)).ceil().to_int() is some(height) {
-      @label_heights[origin] = height
-    }
-  }
-
-  fn follow_size(origin: Origin, label: HTMLElement) {
-    ResizeObserver(_ => measure(origin, label)).observe(label)
+  // One observer has them all, since a crowded page is slow to draw again for each.
+  fn follow_sizes(column: HTMLElement) {
+    labels = column.query_selector_all("p").list()
+    observer = ResizeObserver(_ => @label_heights = labels.map(it => height_of(it)))
+    for label in labels { observer.observe(label) }
   }
 
   eras = eras_of(repeats(strand), @label_heights)
@@ -70,12 +66,20 @@ pub view RepeatTree(strand: [Gene], room: Int, shows_body: Bool) {
       <Tiles strand={strand}/>
     </svg>
     // The labels aren't in the SVG, so they don't shrink with it, and they wrap instead.
-    for era in eras {
-      <div class="era" style.--top={era.top - top} style.--height={era.height} aria-hidden="true">
-        <p on.mount={follow_size(era.origin, element)}><span>{origin_label(era.origin)}</span></p>
-      </div>
-    }
+    <div key={eras.size} aria-hidden="true" on.mount={follow_sizes(element)}>
+      for row, era in eras key row {
+        <div class="era" style.--top={era.top - top} style.--height={era.height}>
+          <p><span>{origin_label(era.origin)}</span></p>
+        </div>
+      }
+    </div>
   </div>
+}
+
+// This goes by the label's shape, which the zoom doesn't change. One that isn't laid out has none.
+fn height_of(label: Element) -> Int {
+  box = label.get_bounding_client_rect()
+  (box.height / box.width * F64(label_width)).ceil().to_int() else 0
 }
 
 view Offshoot(repeat: Repeat, y: Int) {
@@ -102,7 +106,7 @@ fn Era.lane_y(self, lane: Int) -> Int {
 }
 
 // Time runs upward, so the newest comes first.
-fn eras_of(found: [Repeat], label_heights: Map<Origin, Int>) -> List<Era> {
+fn eras_of(found: [Repeat], label_heights: [Int]) -> List<Era> {
   // These don't go by their labels, since a brood's two parents may have been given the same name.
   var groups = Map<Origin, List<Repeat>>()
   for repeat in found.sorted_by(it => if it.origin is :slip(brood, _) { -brood } else { 0 }) {
@@ -113,7 +117,7 @@ fn eras_of(found: [Repeat], label_heights: Map<Origin, Int>) -> List<Era> {
   var eras = List<Era>()
   for origin, together in groups {
     top = (eras.last()?.bottom() else tile_bottom) + era_gap
-    height = max((together.size + 1) * lane_height, label_heights.get(origin) else 0)
+    height = max((together.size + 1) * lane_height, label_heights.get(eras.size) else 0)
     eras.push(Era { origin, top, height, repeats: together })
   }
 
