@@ -150,3 +150,20 @@ test "a tab whose moves weren't saved goes on warning, and doesn't undo another 
   expect_warning_in_sight(first, 1280)
   expect second.stored(:local, "garden") == saved and second.count(warning()) == 0
 }
+
+test "moves that were made in place of a refused save are kept too, and so is its text" {
+  tab = open_tab("/")
+  tab.store(:local, "garden", "junk")
+  tab.reload()
+  tab.set_storage_full(true)
+  for control in ["Hatch their brood", "Raise Pip"] {
+    tab.click(control)
+    expect_warning_in_sight(tab, 1280)
+  }
+
+  tab.set_storage_full(false)
+  tab.click("Raise Quince")
+  expect tab.count(warning()) == 0 and tab.stored(:local, "garden.unread") == "junk"
+  tab.reload()
+  expect tab.texts(css(".adult h3")) == ["Quince", "Pip", "Burdock", "Sorrel", "Teasel"]
+}
