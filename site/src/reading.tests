@@ -63,6 +63,16 @@ pub fn genes_drawn(tab: BrowserTab, selector: Str) -> List<Text> {
 
 pub fn drawn(tab: BrowserTab, selector: Str) -> Text { genes_drawn(tab, selector).join(", ") }
 
+// Returns the shade and the marks of each eyespot on one of the moth's wings, in order.
+pub fn eyespots(tab: BrowserTab, wing: Str) -> List<(Text, Text)> {
+  List.filled_by(tab.count(css("{wing} .eyespot")), i => {
+    spot = "{wing} > g:nth-of-type({i + 1})"
+    shade = tab.attribute(css(spot), "class") else "no shade"
+    marks = marks_in(tab.attribute(css("{spot} .marks"), "d") else "no marks")
+    (shade.replace("form-", ""), marks)
+  })
+}
+
 // Returns how far across the screen the middle of each match is. This runs in Chromium.
 pub fn middles(tab: BrowserTab, selector: Str) -> List<F64> {
   tab.bounding_boxes(css(selector)).map(box => box.x + box.width / 2.0)

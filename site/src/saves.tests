@@ -176,6 +176,18 @@ test "so does any first move, whether or not it leaves the garden like a new one
   expect_junk_put_aside(tab)
 }
 
+test "a second refused save is put aside too, and doesn't replace the first" with test_tabs {
+  tab = open_junk()
+  tab.click("Hatch their brood")
+  tab.store(:local, "garden", "more junk")
+  tab.reload()
+  expect tab.is_visible(warning)
+  tab.click("Father: Teasel")
+  expect not tab.is_visible(warning)
+  expect tab.stored(:local, "garden.unread") == "junk"
+  expect tab.stored(:local, "garden.unread.2") == "more junk"
+}
+
 test "until there's a move, the refused text stays where it is" with test_tabs {
   tab = open_junk()
   for control in ["Nursery", "New garden", "Cancel"] { tab.click(control) }

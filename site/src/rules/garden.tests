@@ -27,6 +27,14 @@ pub fn with_young_pip(worn: Str, carried: Str) -> Garden {
   garden
 }
 
+// A first brood in which Pip wears these genes, and none of them is a copy.
+pub fn with_original_pip(worn: Str) -> Garden {
+  var garden = first_brood()
+  was = garden.young[0].caterpillar
+  garden.young[0] = Youngster { caterpillar: Caterpillar { ..was, worn: notation.strand(worn) } }
+  garden
+}
+
 // A first brood whose four young wear these strands.
 pub fn with_young(worn: [Text]) -> Garden {
   var garden = first_brood()

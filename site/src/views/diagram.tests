@@ -1,7 +1,7 @@
 import test_tabs { BrowserTab, css, open_tab }
 import ../gardens { open_garden, overgrown }
 import ../reading { drawn }
-import ../rules/garden { with_mother_twice_pip }
+import ../rules/garden { with_mother_twice_pip, with_original_pip }
 import ../rules/notation { spell }
 import ../rules/trade { Crossing }
 
@@ -30,6 +30,21 @@ test "the short sibling's repeats have lost their source" {
   tab.click("Strands")
   tab.type("Caterpillar", "Mallow (brood 1)")
   expect tab.count(css("[data-strand=worn] .parted")) == 2
+}
+
+test "a strand with no copies has just a straight line for each gene" {
+  tab = open_garden(with_original_pip("zL wL sL"))
+  tab.click("Strands")
+  sheet = "[data-strand=worn]"
+  expect tab.texts(css("{sheet} h2")) == ["Pip's worn strand"]
+  expect tab.count(css("{sheet} .original")) == 3
+  for x in [44, 88, 132] {
+    expect tab.count(css("{sheet} .original[d='M{x} 23V45']")) == 1
+  }
+
+  expect tab.count(css("{sheet} :is(.offshoot, .band, .era)")) == 0
+  tab.click(css("{sheet} summary"))
+  expect tab.texts(css("{sheet} details p")) == ["It has none."]
 }
 
 test "one that's been raised and let go still has its own diagram in the nursery" {

@@ -1,4 +1,7 @@
 import test_tabs { css, open_tab }
+import ../gardens { open_garden }
+import ../rules/breeds { Breed }
+import ../rules/garden { with_adults }
 
 test "raising a new breed fills its plate once, and moves the goal on" with test_tabs {
   tab = open_tab("/")
@@ -11,4 +14,21 @@ test "raising a new breed fills its plate once, and moves the goal on" with test
   tab.click("Field guide")
   expect tab.is_visible("You've raised 1 of the 12 breeds, in 1 brood.")
   expect tab.texts(css(".credit")) == ["First raised: Quince, brood 1"]
+}
+
+test "a complete field guide has no shadows, and there's nothing to raise next" with test_tabs {
+  fresh = open_tab("/", browser: "another")
+  fresh.click("Field guide")
+  expect fresh.count(css(".shadow")) == 12
+
+  tab = open_garden(with_adults(Breed.all.map(it => Text(it.specimen))))
+  for aim in ["Any new breed", "Nothing"] {
+    tab.type("Aim for", aim)
+    expect tab.texts(css(".goal p")) == ["Your field guide is complete. Breed whatever you like."]
+  }
+
+  tab.type("Aim for", "Stag")
+  expect tab.texts(css(".goal p"))[0].starts_with("A Stag has 3 horns.")
+  tab.click("Field guide")
+  expect tab.count(css(".shadow")) == 0 and tab.count(css(".plate .credit")) == 12
 }

@@ -98,3 +98,12 @@ test "a second Enter on the button isn't a yes" {
   tab.press("enter")
   expect tab.texts(css(".youngster h2")) == ["Pip", "Mallow", "Quince", "Tansy"]
 }
+
+test "once the names run out they start again with a number, and the first Pip is still Pip" {
+  set_time_limit(120s)
+  tab = hatched()
+  tab.click("Raise Pip")
+  for _ in 0..11 { hatch_again(tab) }
+  expect tab.texts(css(".youngster h2")) == ["Pip 2", "Mallow 2", "Quince 2", "Tansy 2"]
+  expect tab.texts(css(".adult h3")) == ["Pip", "Burdock", "Sorrel", "Teasel"]
+}

@@ -1,6 +1,6 @@
 import test_tabs { css, open_tab, wait }
 import ../gardens { open_late_game }
-import ../reading { drawn }
+import ../reading { drawn, eyespots }
 
 with test_tabs
 
@@ -38,4 +38,32 @@ test "changing the walker midway starts again from the gate" {
   tab.click("Set off")
   wait(20s)
   expect tab.is_visible("Pip can't cross the pond without a paddle.")
+}
+
+test "one with a horn and a paddle stops at the hollow log" {
+  tab = open_late_game()
+  tab.click("Night trail")
+  tab.type("Walker", "Bobbin (brood 2)")
+  tab.click("Set off")
+  wait(20s)
+  expect tab.texts(css(".caption p")) == ["Bobbin won't go into the hollow log without a lamp."]
+  expect tab.count(css(".moth")) == 0 and tab.texts(css(".caption button")) == ["Go home"]
+}
+
+test "each of the moth's wings has an eyespot for each worn gene, in order" {
+  tab = open_late_game()
+  tab.click("Night trail")
+  tab.type("Walker", "Damson (brood 3)")
+  tab.click("Set off")
+  wait(20s)
+  expect tab.texts(css(".caption p"))
+    == ["Damson reaches the moonflower, and dreams of the moth that it will be."]
+  expect tab.count(css(".moth .wing")) == 2
+  for side in [-1, 1] {
+    spots = eyespots(tab, ".moth [transform='scale({side} 1)'] .wing")
+    expect spots.map(it => it.0).join(" ")
+      == "bare part legs bare bare part legs bare bare part legs legs legs bare"
+    expect spots.map(it => it.1).join(" ")
+      == "zigzags zigzags zigzags zigzags waves waves waves waves spots spots spots spots spots spots"
+  }
 }

@@ -62,6 +62,31 @@ test "one that's born short of legs, or loses them, can't be raised" {
   expect tab.is_disabled("Raise Pip")
 }
 
+test "one that can't be raised is told so, and can still eat" {
+  tab = hatched()
+  tansy = "[aria-label='Young Tansy']"
+  expect tab.texts(css("{tansy} .news"))
+    == ["It can't climb to the branch, so it will live in the clover."]
+  for _ in 0..2 {
+    tab.click(css("{tansy} [data-leaf=Cress]"))
+    wait(500ms)
+  }
+
+  expect tab.texts(css("{tansy} li"))
+    == ["6 segments", "no middle legs", "1 paddle", "no hind legs"]
+  expect tab.is_disabled("Raise Tansy")
+}
+
+test "one that's been raised and let go keeps its card, and can't be made a parent" {
+  tab = hatched()
+  tab.click("Raise Pip")
+  expect tab.texts(of_pip("footer button")) == ["Mother", "Father"]
+  tab.click("Let Pip go")
+  tab.click("Let go")
+  expect tab.texts(of_pip(".news")) == ["It has grown up, and left the nursery."]
+  expect tab.count(of_pip("footer button")) == 0
+}
+
 test "three leaves fill it up" {
   tab = hatched()
   for _ in 0..3 { feed_pip(tab, "Thistle") }

@@ -81,6 +81,19 @@ test "a name that's too long is refused, and Escape or Cancel leaves the old one
   expect tab.value("Name") == "Sir Boots" and tab.count(css("dialog [role=alert]")) == 0
 }
 
+test "the box says how to go back to the first name, and a click outside it cancels" {
+  tab = open_with_pip()
+  saved = tab.stored(:local, "garden")
+  tab.click("Rename Pip")
+  expect tab.texts(css("#new-name-hint")) == ["Leave it empty to go back to Pip."]
+  tab.type("Name", "Sir Boots")
+  tab.point_at(css("dialog"), -40.0, -40.0)
+  tab.pointer_down()
+  tab.pointer_up()
+  expect tab.count(css("dialog")) == 0 and tab.stored(:local, "garden") == saved
+  expect_pip_is_called(tab, "Pip")
+}
+
 test "a refused name can be mended, markup is only text, and an empty name gives back the first" {
   tab = open_with_sir_boots()
   rename(tab, "Sir Boots", "Marmalade Moonbow")
