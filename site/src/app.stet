@@ -2,6 +2,7 @@ import widgets/dialog
 import widgets/tabs
 import widgets/toasts
 import widgets/tooltips
+import ./chewing
 import ./game
 import ./rules/garden
 import ./screens { Screen }
@@ -20,7 +21,7 @@ claim never uses Storage.set except [game.play]
 claim never uses dialog.confirm except [game.confirm]
 
 // No control can feed a youngster without the check that it has finished chewing.
-claim before garden.Garden.feed(_, id) { game.is_chewing(id) returned false }
+claim before garden.Garden.feed(_, id) { chewing.is_chewing(id) returned false }
 
 // No control can hatch over a youngster that's at stake, unless the player has said yes.
 claim before garden.Garden.hatch(current) {

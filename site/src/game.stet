@@ -2,16 +2,15 @@
 import storage
 import widgets/dialog
 import widgets/toasts
+import ./chewing
 import ./rules/aim { Aim }
 import ./rules/caterpillar { Caterpillar }
 import ./rules/dice
 import ./rules/garden { Garden, Seat }
 import ./rules/gene { Pattern }
 import ./rules/nickname { Naming }
-import ./rules/prospects
 import ./rules/trade { Crossing }
 
-const chewing_time = 500ms
 const save_key = "garden"
 
 // The slot's own notice doesn't come back once it's dismissed, so the page draws `is_unsaved`.
@@ -21,19 +20,6 @@ pub live aim = @garden.aim
 pub live wanted = @garden.wanted()
 pub live is_unreadable = @saved.is_unreadable
 pub live is_unsaved = @saved.has_failed
-
-// The ranking tries every knot of every adult, so it mustn't be worked out again after each move.
-// Stet notices by itself that a list is unchanged only up to some 500 long adults, so `adults`
-// stays the very same list for as long as it can.
-var known_adults: List<Caterpillar> = []
-pub live adults = if @known_adults == @garden.adults { @known_adults } else { @garden.adults }
-pub live ranking = prospects.ranking(@adults, @wanted)
-
-task remember_adults {
-  restart on @garden
-
-  if @known_adults != @garden.adults { @known_adults = @garden.adults }
-}
 
 pub fn name_of(caterpillar: Caterpillar) -> Text { @garden.name_of(caterpillar) }
 
@@ -106,20 +92,9 @@ pub fn seat_best_pair() { _ = play((edit it) => it.seat_best_pair()) }
 pub fn hatch() -> Bool { play((edit it) => it.hatch()) is not none }
 
 pub fn feed(id: Size, leaf: Pattern) {
-  if is_chewing(id) { return }
+  if chewing.is_chewing(id) { return }
   roll = dice.throw()
-  if play((edit it) => it.feed(id, leaf, roll)) is not none { chew(id) }
-}
-
-// A youngster takes no leaf for a moment after a meal, so that the player can read the new odds.
-pub fn is_chewing(id: Size) -> Bool { chew.running_for(id) }
-
-action chew(id: Size) {
-  restart if running for id
-
-  // A crowded page can be slow to show the meal, and that mustn't use up the time.
-  await next_draw()
-  await sleep(chewing_time)
+  if play((edit it) => it.feed(id, leaf, roll)) is not none { chewing.chew(id) }
 }
 
 pub fn raise(id: Size) {
@@ -139,5 +114,5 @@ pub fn rename(asked_about: Garden, id: Size, naming: Naming) {
 
 pub fn start_over() {
   // The new garden hands out the same ids again.
-  if play((edit it) => it = Garden()) is not none { chew.stop() }
+  if play((edit it) => it = Garden()) is not none { chewing.stop_all() }
 }

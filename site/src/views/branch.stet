@@ -1,6 +1,7 @@
 // The adults, from which the player chooses a pair.
 import icons { Icon }
 import ../game
+import ../ranking
 import ../rules/caterpillar { Caterpillar }
 import ../rules/chance { Chance }
 import ../rules/garden { Seat }
@@ -12,9 +13,9 @@ import ./renaming { RenameButton }
 pub view Branch() {
   // With nothing to aim for, there's no need to try anyone's knots.
   live cards: List<(Caterpillar, Chance)> = if game.wanted.is_empty() {
-    game.adults.map(it => (it, 0))
+    ranking.adults.map(it => (it, 0))
   } else {
-    game.ranking.map(it => (it.adult, it.chance))
+    ranking.best_first.map(it => (it.adult, it.chance))
   }
 
   <aside class="branch" aria-labelledby="branch-title">

@@ -1,5 +1,6 @@
 // The latest brood, to feed and to raise.
 import icons { Icon }
+import ../chewing
 import ../game
 import ../rules/advice { Advice, advice_for, chance_for }
 import ../rules/anatomy { can_walk }
@@ -33,7 +34,7 @@ pub view Nursery() {
 view Cot(youngster: Youngster) {
   live child = youngster.caterpillar
   live name = game.name_of(@child)
-  live is_chewing = game.is_chewing(@child.id) and not youngster.is_raised
+  live is_chewing = chewing.is_chewing(@child.id) and not youngster.is_raised
   live advice = advice_for(@child.worn, youngster.room(), game.wanted)
 
   <article
@@ -133,13 +134,13 @@ view LeafButton(youngster: Youngster, leaf: Pattern, is_advised: Bool) {
     class.advised={is_advised}
     class.spent={@is_spent}
     data-leaf={leaf_name(leaf)}
-    aria-disabled={@is_spent or game.is_chewing(@id)}
+    aria-disabled={@is_spent or chewing.is_chewing(@id)}
     // Disabling a button would take the focus from it.
     disabled={@is_spent and not @has_focus}
     on.focus={@has_focus = true}
     on.blur={@has_focus = false}
-    on.pointerdown={@began_too_soon = game.is_chewing(@id)}
-    on.keydown={if not event.repeat { @began_too_soon = game.is_chewing(@id) }}
+    on.pointerdown={@began_too_soon = chewing.is_chewing(@id)}
+    on.keydown={if not event.repeat { @began_too_soon = chewing.is_chewing(@id) }}
     on.click={finish_press(event)}
   >
     if is_advised { <BestTag/> }

@@ -1,6 +1,7 @@
 // The chosen pair, with the strands that each is about to pass on.
 import icons { Icon }
 import ../game
+import ../ranking
 import ../rules/anatomy { pitch }
 import ../rules/breeding { Lineup }
 import ../rules/caterpillar { Caterpillar }
@@ -33,7 +34,7 @@ pub view Pairing() {
 
 view BroodAdvice() {
   chance = brood_chance(game.garden.lineup(:mother), game.garden.lineup(:father), game.wanted)
-  is_in_reach = not game.wanted.is_empty() and game.ranking.any(it => it.chance > 0)
+  is_in_reach = not game.wanted.is_empty() and ranking.best_first.any(it => it.chance > 0)
 
   <div class="brood paper">
     <div role="status"><Forecast chance={chance} scope=" in at least one of the four young"/></div>
