@@ -5,6 +5,7 @@ import ../ranking
 import ../rules/caterpillar { Caterpillar }
 import ../rules/chance { Chance }
 import ../rules/garden { Seat }
+import ../saving
 import ../screens
 import ./forecast { Forecast }
 import ./portrait { CarriedStrand, Features, Portrait }
@@ -94,7 +95,7 @@ pub view DiagramButton(subject: Caterpillar) {
 action let_go(adult: Caterpillar) {
   skip if running
 
-  if await game.confirm(
+  if await saving.confirm(
     "Let {game.name_of(adult)} go?",
     detail: "You won't be able to breed from it again.",
     accept: "Let go",

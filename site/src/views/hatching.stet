@@ -1,5 +1,6 @@
 // The step from the pair to the nursery.
 import ../game
+import ../saving
 import ../screens
 
 pub action hatch() {
@@ -22,7 +23,7 @@ fn may_leave() -> Bool {
     detail.add(" You'd lose {how_many} that your field guide still lacks: {listed(breeds)}.")
   }
 
-  await game.confirm(
+  await saving.confirm(
     "Leave {listed(names)} behind?",
     detail: detail,
     accept: "Hatch anyway",

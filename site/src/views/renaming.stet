@@ -3,30 +3,46 @@ import browser
 import widgets/dialog
 import ../game
 import ../rules/caterpillar { Caterpillar }
-import ../rules/garden { Garden }
-import ../rules/nickname { Refusal, max_characters, max_marks, max_parts, read_name }
+import ../rules/nickname { Naming, Refusal, max_characters, max_marks, max_parts, read_name }
+import ../saving
 
-// `garden` is the one that the player saw when the box opened.
-data Request { adult: Caterpillar, garden: Garden }
+// The box keeps the name that it opened with, even if another tab changes that meanwhile.
+data Question { name: Text, hatched_as: Text, answer: Answer? = none }
+type Answer = save(Naming) | cancel
 
-var request: Request? = none
+var question: Question? = none
 
 pub view RenameButton(adult: Caterpillar) {
   <button
     class="small ghost"
     aria-label="Rename {game.name_of(adult)}"
-    on.click={@request = Request { adult, garden: game.garden }}
+    on.click={ask_to_rename(adult)}
   >
     "Rename"
   </button>
 }
 
-pub view Renaming() {
-  if @request is some(asked) { <RenameBox asked={asked} on.close={@request = none}/> }
+action ask_to_rename(adult: Caterpillar) {
+  skip if running
+
+  @question = Question { name: game.name_of(adult), hatched_as: adult.name }
+  if await saving.ask(() => await new_name()) is some(naming) { game.rename(adult.id, naming) }
+  @question = none
 }
 
-view RenameBox(asked: Request, on.close) {
-  var typed = asked.garden.name_of(asked.adult)
+fn new_name() -> Naming? {
+  await until @question?.answer is not none
+  if @question?.answer is some(:save(naming)) { naming } else { none }
+}
+
+pub view Renaming() {
+  if @question is some(asked) {
+    <RenameBox asked={asked} on.answer={if edit @question is some(it) { it.answer = value }}/>
+  }
+}
+
+view RenameBox(asked: Question, on.answer: Answer) {
+  var typed = asked.name
   var refusal: Refusal? = none
 
   fn accept() {
@@ -35,13 +51,12 @@ view RenameBox(asked: Request, on.close) {
       return Window.focus("new-name")
     }
 
-    game.rename(asked.garden, asked.adult.id, naming)
-    on.close()
+    on.answer(:save(naming))
   }
 
-  <dialog.Dialog class="renaming" aria-labelledby="renaming-title" on.close={on.close()}>
+  <dialog.Dialog class="renaming" aria-labelledby="renaming-title" on.close={on.answer(:cancel)}>
     <form on.submit={accept()}>
-      <h2 id="renaming-title">"Rename {asked.garden.name_of(asked.adult)}"</h2>
+      <h2 id="renaming-title">"Rename {asked.name}"</h2>
       <label>
         "Name"
         <input
@@ -59,11 +74,11 @@ view RenameBox(asked: Request, on.close) {
         if @refusal is some(reason) {
           <p class="danger" role="alert">{explain(reason)}</p>
         } else {
-          <p class="muted">"Leave it empty to go back to {asked.adult.name}."</p>
+          <p class="muted">"Leave it empty to go back to {asked.hatched_as}."</p>
         }
       </div>
       <footer>
-        <button type="button" on.click={on.close()}>"Cancel"</button>
+        <button type="button" on.click={on.answer(:cancel)}>"Cancel"</button>
         <button class="primary">"Save"</button>
       </footer>
     </form>
