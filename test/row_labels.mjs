@@ -55,7 +55,7 @@ await inChromium(async tab => {
   await tab.click("The pair", "Best pair", "Hatch their brood")
   const withFig = await tab.saved()
 
-  // This is `overgrown(1)` from gardens.tests. Echo 8 wears 18 genes, whose repeats take nine rows.
+  // This is `overgrown(1)` from helpers/gardens.tests. Echo 8 wears 18 genes, whose repeats take nine rows.
   const withEcho = JSON.parse(readFileSync(new URL("support/nine_rows.json", import.meta.url)))
 
   for (const [garden, subject] of [[withFig, "Fig (brood 2)"], [withEcho, "Echo 8 (brood 84)"]]) {

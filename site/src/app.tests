@@ -1,6 +1,7 @@
 import json
 import test_tabs { css, open_tab }
-import ./gardens { late_game, open_late_game }
+import ./helpers/gardens { late_game }
+import ./helpers/playing { open_late_game }
 
 with test_tabs
 

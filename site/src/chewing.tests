@@ -1,8 +1,9 @@
 // A youngster chews for half a second after each meal, and takes no leaf meanwhile.
 import json
 import test_tabs { BrowserTab, css, wait }
-import ./reading { genes_drawn }
-import ./rules/garden { Garden, with_young_pip }
+import ./helpers/gardens { with_young_pip }
+import ./helpers/reading { genes_drawn }
+import ./rules/garden { Garden }
 import ./views/nursery { feed_pip, hatched, of_pip }
 
 with test_tabs

@@ -1,12 +1,11 @@
 // A player decides on a move by what the page shows, so it mustn't land on any other garden.
 import json
 import test_tabs { BrowserTab, css }
-import ./gardens { late_game, open_garden }
+import ./helpers/gardens { late_game, pip, sloe, teasel, with_raised }
+import ./helpers/playing { open_garden }
 import ./rules/dice { loaded }
 
 with test_tabs
-
-const sloe = 13
 
 // Sloe has been fed and not raised, so hatching asks first.
 fn shown() -> Garden {
@@ -20,16 +19,12 @@ fn changed_elsewhere() -> Text {
   var played = shown()
   match each(0..6) {
     0 => played.feed(sloe, :wave, loaded(0))
-    1 => played.choose(:father, 2, 0)
+    1 => played.choose(:father, teasel, 0)
     2 => played.hatch()
     3 => played.aim_for(:new_breed)
-    4 => played.rename(3, :nickname("Sir Boots"))
-    else => {
-      // A new garden hands out the same ids and names again.
-      played = Garden()
-      played.hatch()
-      _ = played.raise(3)
-    }
+    4 => played.rename(pip, :nickname("Sir Boots"))
+    // A new garden hands out the same ids and names again.
+    else => played = with_raised([pip])
   }
 
   json.encode(played)

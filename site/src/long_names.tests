@@ -1,13 +1,12 @@
 // The longest name shows whole, and covers nothing. These are measured in Chromium.
 import json
 import test_tabs { BrowserTab, css }
-import ./gardens { open_garden, with_pips_brood }
-import ./reading { all_fit, are_in_line, middles }
-import ./rules/garden { Garden, renamed }
+import ./helpers/gardens { pip, renamed, with_pips_brood, with_raised }
+import ./helpers/playing { open_garden }
+import ./helpers/reading { all_fit, are_in_line, middles }
+import ./rules/garden { Garden }
 
 with test_tabs
-
-const pip = 3
 
 // Picks each window and each name, and opens the garden with Pip called that.
 fn open_with_long_name(garden: Garden) -> (BrowserTab, Text) {
@@ -57,10 +56,7 @@ test "the longest name fits on the branch, on The pair and in a diagram's row" {
 
 test "it fits in the nursery, on the other screens, and in the questions" {
   set_time_limit(120s)
-  var garden = Garden()
-  garden.hatch()
-  _ = garden.raise(pip)
-  (tab, name) = open_with_long_name(garden)
+  (tab, name) = open_with_long_name(with_raised([pip]))
   tab.click("Nursery")
   expect_clear(tab, name, "[aria-label='Young {name}']", "h2", "button, li, .portrait")
   expect all_fit(tab, "[aria-label='Young {name}']", ":is(button, li)")

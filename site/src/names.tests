@@ -1,17 +1,13 @@
 // A new name has to show wherever the old one did.
 import json
 import test_tabs { BrowserTab, css }
-import ./gardens { late_game, line_up, open_garden, with_pips_brood }
-import ./rules/garden { Garden, renamed }
+import ./helpers/gardens {
+  bobbin, damson, late_game, pip, renamed, with_pips_brood, with_repeats_from_both_parents,
+}
+import ./helpers/playing { open_garden }
 import ./screens { Screen }
 
 with test_tabs
-
-const pip = 3
-const quince = 5
-const bobbin = 7
-const fig = 8
-const damson = 11
 
 // Returns all that shows or is told to a screen reader, on each screen in turn.
 fn read_every_screen(tab: BrowserTab) -> List<Text> {
@@ -85,20 +81,6 @@ test "the name stays on Strands and in the field guide after the adult is let go
   tab.click("Field guide")
   expect tab.texts(css("[aria-label='Spare Boots'] .credit"))
     == ["First raised: Sir Boots, brood 1"]
-}
-
-// Pip and Quince each make a repeat in the second brood, and Damson inherits both through Fig.
-fn with_repeats_from_both_parents() -> Garden {
-  var garden = Garden()
-  garden.hatch()
-  for id in [pip, quince] { _ = garden.raise(id) }
-  line_up(edit garden, :mother, pip, 5, 3)
-  line_up(edit garden, :father, quince, 2, 4)
-  garden.hatch()
-  _ = garden.raise(fig)
-  line_up(edit garden, :mother, fig, 4, 3)
-  garden.hatch()
-  garden
 }
 
 test "two parents that are given the same name keep a row each in a diagram" {

@@ -7,7 +7,13 @@ import ./rules/prospects
 // Stet notices by itself that a list is unchanged only up to some 500 long adults, so `adults`
 // stays the very same list for as long as it can.
 var known_adults: List<Caterpillar> = []
-pub live adults = if @known_adults == game.garden.adults { @known_adults } else { game.garden.adults }
+
+pub live adults = if @known_adults == game.garden.adults {
+  @known_adults
+} else {
+  game.garden.adults
+}
+
 pub live best_first = prospects.ranking(@adults, game.wanted)
 
 task remember_adults {

@@ -1,7 +1,7 @@
 // A save may have been damaged, or written by hand. One that play couldn't have made is refused.
 import json { Json }
 import test_tabs { BrowserTab, css, open_tab, role }
-import ./gardens { late_game }
+import ./helpers/gardens { burdock, late_game, pip, sloe, teasel }
 import ./rules/anatomy { can_walk }
 import ./rules/breeds { Breed }
 import ./rules/caterpillar { Birth, Caterpillar, name_for }
@@ -111,10 +111,9 @@ test "each repeat must have begun in a brood that has hatched" {
 }
 
 test "a nickname must fit the limit, and belong to one that's been raised" {
-  (pip, sloe) = (3, 13)
   expect not is_refused((edit it) => it.nicknames[pip] = "Marmalade Sunset")
   expect is_refused((edit it) => it.nicknames[pip] = each("", "Marmalade Moonbow"))
-  expect is_refused((edit it) => it.nicknames[each(-1, 0, 2, sloe, 15)] = "Sir Boots")
+  expect is_refused((edit it) => it.nicknames[each(-1, burdock, teasel, sloe, 15)] = "Sir Boots")
 }
 
 test "the page warns of a refused save, keeps a copy, and plays on" with test_tabs {

@@ -1,6 +1,6 @@
 // A move that isn't saved leaves one warning in sight, until a save works.
 import test_tabs { BrowserTab, css, open_tab, wait }
-import ./gardens { open_late_game }
+import ./helpers/playing { open_late_game }
 import ./screens { Screen }
 
 with test_tabs

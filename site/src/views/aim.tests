@@ -1,6 +1,7 @@
 import json
 import test_tabs { BrowserTab, css, open_tab }
-import ../gardens { late_game, open_garden }
+import ../helpers/gardens { late_game }
+import ../helpers/playing { open_garden }
 import ../rules/garden { Garden }
 import ../screens { Screen }
 

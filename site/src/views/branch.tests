@@ -1,6 +1,6 @@
 import test_tabs { css, open_tab }
-import ../gardens { open_late_game }
-import ../reading { drawn }
+import ../helpers/playing { open_late_game }
+import ../helpers/reading { drawn }
 
 with test_tabs
 

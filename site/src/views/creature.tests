@@ -1,6 +1,6 @@
 import codec
 import test_tabs { BrowserTab, css, open_tab }
-import ../reading { all_fit, are_in_line, gene_drawn, genes_drawn, middles }
+import ../helpers/reading { all_fit, are_in_line, gene_drawn, genes_drawn, middles }
 
 const style_sheet: Str = embed "../../style.css"
 

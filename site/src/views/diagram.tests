@@ -1,7 +1,7 @@
 import test_tabs { BrowserTab, css, open_tab }
-import ../gardens { open_garden, overgrown }
-import ../reading { drawn }
-import ../rules/garden { with_mother_twice_pip, with_original_pip }
+import ../helpers/gardens { overgrown, with_mother_twice_pip, with_original_pip }
+import ../helpers/playing { open_garden }
+import ../helpers/reading { drawn }
 import ../rules/notation { spell }
 import ../rules/trade { Crossing }
 

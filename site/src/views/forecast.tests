@@ -1,10 +1,11 @@
 // The chances and the advice, read back from each screen that shows them.
 import json
 import test_tabs { BrowserTab, css, open_tab }
-import ../gardens { open_garden }
+import ../helpers/gardens { pip, with_adults, with_mother_pip, with_young_pip }
+import ../helpers/playing { open_garden }
 import ../rules/breeds { Breed }
 import ../rules/dice { loaded }
-import ../rules/garden { Garden, Seat, with_adults, with_mother_pip, with_young_pip }
+import ../rules/garden { Garden, Seat }
 import ./aim { aim_for }
 import ./nursery { feed_pip, hatched, of_pip }
 
@@ -74,8 +75,8 @@ test "the advice is the best leaf, then the quickest, and then the leftmost" {
 test "a youngster has only the leaves that it has room for" {
   // Two meals leave it wearing zLB wLLB sLP.
   var garden = with_young_pip("zLL wLLL sLP", "zL wL sL")
-  garden.feed(3, :zigzag, loaded(1))
-  garden.feed(3, :wave, loaded(2))
+  garden.feed(pip, :zigzag, loaded(1))
+  garden.feed(pip, :wave, loaded(2))
   tab = open_garden(garden)
   tab.click("Nursery")
   aim_for(tab, "Patchwork")

@@ -1,7 +1,7 @@
 import json
 import test_tabs { BrowserTab, css, open_blank_tab, open_tab, wait }
-import ../gardens { late_game, overgrown }
-import ../reading { genes_drawn }
+import ../helpers/gardens { late_game, overgrown }
+import ../helpers/reading { genes_drawn }
 import ../rules/garden { Garden }
 
 with test_tabs

@@ -1,7 +1,7 @@
 import test_tabs { css, open_tab }
-import ../gardens { open_garden }
+import ../helpers/gardens { with_adults }
+import ../helpers/playing { open_garden }
 import ../rules/breeds { Breed }
-import ../rules/garden { with_adults }
 
 test "raising a new breed fills its plate once, and moves the goal on" with test_tabs {
   tab = open_tab("/")

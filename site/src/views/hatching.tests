@@ -1,8 +1,8 @@
 import test_tabs { BrowserTab, css }
-import ../gardens { open_garden }
+import ../helpers/gardens { pip, with_young, with_young_pip }
+import ../helpers/playing { open_garden }
 import ../rules/breeds { Breed }
 import ../rules/caterpillar { name_for }
-import ../rules/garden { with_young, with_young_pip }
 import ./aim { aim_for }
 import ./nursery { feed_pip, hatched }
 
@@ -18,7 +18,7 @@ fn question(tab: BrowserTab) -> Text { tab.texts(css("dialog > :is(h2, p)")).joi
 
 // Returns those of the first brood, and then the breeds, that the question mentions anywhere.
 fn mentioned(tab: BrowserTab) -> List<Text> {
-  words = List.filled_by(4, egg => name_for(3 + egg)) + Breed.all.map(it => Text(it.title))
+  words = List.filled_by(4, egg => name_for(pip + egg)) + Breed.all.map(it => Text(it.title))
   words.filter(it => question(tab).contains(it))
 }
 

@@ -1,6 +1,6 @@
 import test_tabs { css, open_tab, wait }
-import ../gardens { open_late_game }
-import ../reading { drawn, eyespots }
+import ../helpers/playing { open_late_game }
+import ../helpers/reading { drawn, eyespots }
 
 with test_tabs
 

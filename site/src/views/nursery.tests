@@ -1,7 +1,7 @@
 import test_tabs { BrowserTab, css, open_tab, wait }
-import ../gardens { open_garden }
-import ../reading { all_fit, drawn }
-import ../rules/garden { with_young_pip }
+import ../helpers/gardens { with_young_pip }
+import ../helpers/playing { open_garden }
+import ../helpers/reading { all_fit, drawn }
 
 with test_tabs
 

@@ -1,7 +1,7 @@
 import test_tabs { BrowserTab, css, open_tab }
-import ../gardens { open_garden, open_late_game }
-import ../reading { drawn }
-import ../rules/garden { with_mother_pip }
+import ../helpers/gardens { with_mother_pip }
+import ../helpers/playing { open_garden, open_late_game }
+import ../helpers/reading { drawn }
 
 with test_tabs
 

@@ -1,7 +1,8 @@
 // A caterpillar is drawn on every screen, and has to follow its strand on each.
 import test_tabs { BrowserTab, css }
-import ../gardens { open_garden, overgrown }
-import ../reading { all_fit, genes_drawn }
+import ../helpers/gardens { overgrown }
+import ../helpers/playing { open_garden }
+import ../helpers/reading { all_fit, genes_drawn }
 import ../rules/garden { Seat }
 
 with test_tabs

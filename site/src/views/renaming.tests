@@ -1,8 +1,7 @@
 import json
 import test_tabs { BrowserTab, css, open_tab, role }
-import ../gardens { late_game }
+import ../helpers/gardens { bobbin, damson, late_game, pip, renamed }
 import ../names { expect_mother_on_strands }
-import ../rules/garden { renamed }
 import ../saves { save_before_names }
 
 with test_tabs
@@ -31,7 +30,7 @@ fn expect_pip_is_called(tab: BrowserTab, name: Str) {
   tab.click("Nursery")
   expect tab.texts(css(".youngster h2")) == [name, "Mallow", "Quince", "Tansy"]
   tab.click("Strands")
-  expect tab.texts(css("[aria-label=Caterpillar] [value='3']")) == ["{name} (brood 1)"]
+  expect tab.texts(css("[aria-label=Caterpillar] [value='{pip}']")) == ["{name} (brood 1)"]
   tab.click("Night trail")
   expect tab.texts(css(".caption p")) == ["{name} waits in the moonlight."]
   tab.click("Field guide")
@@ -203,7 +202,8 @@ test "a name that would reverse or cover other text is refused, and the box says
 
 test "a garden that was saved with such names opens, shows none of them, and can be renamed" {
   set_time_limit(120s)
-  var saved = json.encode(renamed(renamed(renamed(late_game(), 3, "#1"), 7, "#2"), 11, "#3"))
+  var saved =
+    json.encode(renamed(renamed(renamed(late_game(), pip, "#1"), bobbin, "#2"), damson, "#3"))
   for i, name in ["\u{200b}", reversing, towering] { saved = saved.replace("#{i + 1}", name) }
   tab = open_tab("/")
   tab.store(:local, "garden", saved)

@@ -1,8 +1,9 @@
 // These measure the pair on the screen, as a player would see it.
 import test_tabs { BrowserTab, css }
-import ../gardens { late_game, open_garden, overgrown }
-import ../reading { all_fit, are_in_line, genes_drawn, middles }
-import ../rules/garden { Garden, with_mother_pip }
+import ../helpers/gardens { late_game, overgrown, with_mother_pip }
+import ../helpers/playing { open_garden }
+import ../helpers/reading { all_fit, are_in_line, genes_drawn, middles }
+import ../rules/garden { Garden }
 
 with test_tabs
 
