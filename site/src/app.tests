@@ -1,7 +1,7 @@
 import json
 import test_tabs { css, open_tab }
 import ./helpers/gardens { late_game }
-import ./helpers/playing { open_late_game }
+import ./helpers/playing { aim_for, hatched, of_pip, of_young, open_late_game }
 
 with test_tabs
 
@@ -52,29 +52,28 @@ test "a tab that has missed another's moves can't undo or repeat them" {
   // The second tab still shows the first brood, though the save has moved on to the third.
   later = json.encode(late_game())
   second.store(:local, "garden", later, is_heard: false)
-  second.click(each("Raise Pip", css("[aria-label='Young Pip'] [data-leaf=Thistle]")))
+  second.click(each("Raise Pip", of_pip("[data-leaf=Thistle]")))
   expect second.stored(:local, "garden") == later
 }
 
 test "agreeing to leave one youngster behind doesn't lose another that's been fed since" {
   (first, second) = (open_tab("/"), open_tab("/"))
   first.click("Hatch their brood")
-  first.click(css("[aria-label='Young Pip'] [data-leaf=Thistle]"))
+  first.click(of_pip("[data-leaf=Thistle]"))
   first.click("The pair")
   first.click("Hatch their brood")
   expect first.has_text(css("dialog"), "Leave Pip and Quince behind?")
 
   second.click("Hatch their brood")
   second.click("Hatch anyway")
-  second.click(css("[aria-label='Young Bobbin'] [data-leaf=Thistle]"))
+  second.click(of_young("Bobbin", "[data-leaf=Thistle]"))
 
   first.click("Hatch anyway")
   expect second.texts(css(".youngster h2")) == ["Bobbin", "Fig", "Juniper", "Nib"]
 }
 
 test "a save whose strands cross where they don't match is refused" {
-  tab = open_tab("/")
-  tab.click("Hatch their brood")
+  tab = hatched()
   saved = tab.stored(:local, "garden") else panic("nothing was saved")
   tab.store(:local, "garden", saved.replace(`"top":2`, `"top":5`))
   tab.reload()
@@ -85,7 +84,7 @@ test "a save whose strands cross where they don't match is refused" {
 test "every screen fits a phone" {
   tab = open_late_game()
   tab.resize(360, 740)
-  tab.type("Aim for", each("Nothing", "Any new breed", "Chandelier"))
+  aim_for(tab, each("Nothing", "Any new breed", "Chandelier"))
   for screen in Screen.all {
     tab.click(screen.label)
     expect not tab.overflows_horizontally(css("html"))

@@ -2,9 +2,9 @@
 import json
 import test_tabs { BrowserTab, css, wait }
 import ./helpers/gardens { with_young_pip }
+import ./helpers/playing { feed, hatched, of_pip, of_young }
 import ./helpers/reading { genes_drawn }
 import ./rules/garden { Garden }
-import ./views/nursery { feed_pip, hatched, of_pip }
 
 with test_tabs
 
@@ -94,13 +94,13 @@ test "while one chews, its siblings can eat and it can be raised" {
   tab = hatched()
   tab.click(of_pip("[data-leaf=Thistle]"))
   press(tab, of_pip("[data-leaf=Cress]"), :mouse)
-  tab.click(css("[aria-label='Young Quince'] [data-leaf=Glowwort]"))
+  tab.click(of_young("Quince", "[data-leaf=Glowwort]"))
   tab.click("Raise Pip")
   expect tab.texts(css(".chewing h2")) == ["Quince"]
   wait(1s)
   expect tab.texts(css(".adult[aria-label=Pip] li")) == ["8 segments", "1 horn bud"]
-  expect tab.texts(css("[aria-label='Young Quince'] li")) == ["8 segments", "1 lamp bud"]
-  expect tab.has_text(css("[aria-label='Young Quince'] .news"), "It has room for 2 leaves.")
+  expect tab.texts(of_young("Quince", "li")) == ["8 segments", "1 lamp bud"]
+  expect tab.has_text(of_young("Quince", ".news"), "It has room for 2 leaves.")
 }
 
 test "the card says that it's chewing, with the result and the new odds, and no leaf moves after" {
@@ -135,7 +135,7 @@ test "a new garden's Pip isn't chewing the old one's meal" {
   tab = hatched()
   tab.click(of_pip("[data-leaf=Thistle]"))
   for control in ["New garden", "Start over", "Hatch their brood"] { tab.click(control) }
-  feed_pip(tab, "Thistle")
+  feed(tab, "Pip", "Thistle")
   expect_one_thistle_eaten(tab)
 }
 

@@ -2,7 +2,7 @@
 import json
 import test_tabs { BrowserTab, css }
 import ./helpers/gardens { late_game, pip, sloe, teasel, with_raised }
-import ./helpers/playing { open_garden }
+import ./helpers/playing { of_young, open_garden }
 import ./rules/dice { loaded }
 
 with test_tabs
@@ -66,7 +66,7 @@ test "a tab that's behind makes no move" {
   (screen, control) = each(
     ("The pair", "Mother: Damson"),
     ("The pair", "Slide Sorrel's strand left"),
-    ("Nursery", css("[aria-label='Young Sloe'] [data-leaf=Cress]")),
+    ("Nursery", of_young("Sloe", "[data-leaf=Cress]")),
     ("Nursery", "Raise Sloe"),
   )
   newer = changed_elsewhere()

@@ -5,6 +5,7 @@ import ./helpers/gardens {
   bobbin, damson, late_game, pip, renamed, with_pips_brood, with_repeats_from_both_parents,
 }
 import ./helpers/playing { open_garden }
+import ./helpers/reading { expect_mother_on_strands }
 import ./screens { Screen }
 
 with test_tabs
@@ -52,21 +53,6 @@ test "a screen reader is told the new name" {
     expect tab.count(css("[aria-label*=Bobbin], [aria-label*=Damson]")) == 0
     expect tab.count(css("[aria-label='Young Sir Lamp']")) == if screen == :nursery { 1 } else { 0 }
   }
-}
-
-// Expects Strands to say that Fig and Nib had this mother, and Burdock as their father.
-pub fn expect_mother_on_strands(tab: BrowserTab, name: Str) {
-  tab.click("Strands")
-  tab.type("Caterpillar", "Nib (brood 2)")
-  expect tab.texts(css(".diagram header small")) == ["from Burdock", "from {name}"]
-
-  tab.type("Caterpillar", "Fig (brood 2)")
-  expect tab.texts(css(".diagram header small")) == ["from {name}", "from Burdock"]
-  expect tab.texts(css("[data-strand=worn] .era"))
-    == ["Brood 2, in {name}", "Long ago, in the wild"]
-  tab.click(css("[data-strand=worn] summary"))
-  expect tab.texts(css("[data-strand=worn] details p"))[1]
-    == "Gene 4 repeats gene 3. It began when {name}'s strands crossed for brood 2."
 }
 
 test "the name stays on Strands and in the field guide after the adult is let go" {

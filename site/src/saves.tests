@@ -1,7 +1,8 @@
 // A save may have been damaged, or written by hand. One that play couldn't have made is refused.
 import json { Json }
-import test_tabs { BrowserTab, css, open_tab, role }
-import ./helpers/gardens { burdock, late_game, pip, sloe, teasel }
+import test_tabs { BrowserTab, css, role }
+import ./helpers/gardens { burdock, late_game, pip, save_before_names, sloe, teasel }
+import ./helpers/playing { open_save }
 import ./rules/anatomy { can_walk }
 import ./rules/breeds { Breed }
 import ./rules/caterpillar { Birth, Caterpillar, name_for }
@@ -124,9 +125,7 @@ test "the page warns of a refused save, keeps a copy, and plays on" with test_ta
     else => it.father = it.mother
   })
 
-  tab = open_tab("/")
-  tab.store(:local, "garden", damaged)
-  tab.reload()
+  tab = open_save(damaged)
   expect tab.is_visible("Your saved garden couldn't be read, so this is a new one.")
   tab.click("Hatch their brood")
   expect tab.texts(css(".youngster h2")) == ["Pip", "Mallow", "Quince", "Tansy"]
@@ -136,9 +135,7 @@ test "the page warns of a refused save, keeps a copy, and plays on" with test_ta
 const warning = "Your saved garden couldn't be read, so this is a new one."
 
 fn open_junk() -> BrowserTab {
-  tab = open_tab("/")
-  tab.store(:local, "garden", "junk")
-  tab.reload()
+  tab = open_save("junk")
   expect tab.is_visible(warning)
   tab
 }
@@ -202,9 +199,6 @@ test "starting over doesn't lose the refused text when there's no room to copy i
   expect tab.has_text(role(:alert), "couldn't be saved")
   expect tab.texts(css(".parent h2")) == ["Burdock the mother", "Sorrel the father"]
 }
-
-// The page wrote this before it had nicknames. Pip is the mother of the second brood.
-pub const save_before_names: Str = embed "save_before_names.json"
 
 test "a garden that was saved before there were nicknames reads back as it was" {
   opened = json.try_decode<Garden>(save_before_names) else panic("it was refused")

@@ -1,6 +1,6 @@
 // A move that isn't saved leaves one warning in sight, until a save works.
 import test_tabs { BrowserTab, css, open_tab, wait }
-import ./helpers/playing { open_late_game }
+import ./helpers/playing { aim_for, of_young, open_late_game, open_save }
 import ./screens { Screen }
 
 with test_tabs
@@ -64,7 +64,7 @@ test "the first save that works keeps all those moves, and ends the warning" {
 
   // One way to make room is to clear the site's data, which takes the last good save too.
   if each(false, true) { tab.store(:local, "garden", none) }
-  tab.type("Aim for", "Any new breed")
+  aim_for(tab, "Any new breed")
   expect tab.count(warning()) == 0
 
   tab.reload()
@@ -74,7 +74,7 @@ test "the first save that works keeps all those moves, and ends the warning" {
   expect tab.texts(css(".youngster h2")) == ["Bobbin", "Fig", "Juniper", "Nib"]
 
   tab.set_storage_full(true)
-  tab.type("Aim for", "Nothing")
+  aim_for(tab, "Nothing")
   expect_warning_in_sight(tab, 390)
 }
 
@@ -85,7 +85,7 @@ fn any_move() -> List<Text> {
     ["Slide Sorrel's strand left"],
     ["Best pair"],
     ["Hatch their brood"],
-    ["Nursery", css("[aria-label='Young Sloe'] [data-leaf=Cress]")],
+    ["Nursery", of_young("Sloe", "[data-leaf=Cress]")],
     ["Nursery", "Raise Sloe"],
     ["Let Pip go", "Let go"],
     ["New garden", "Start over"],
@@ -105,13 +105,13 @@ test "whatever the move, there's a warning in sight for as long as a reload woul
   controls = any_move()
   tab = open_late_game()
   tab.set_storage_full(true)
-  tab.type("Aim for", "Unicorn")
+  aim_for(tab, "Unicorn")
   dismiss_if_possible(tab)
   for control in controls { tab.click(control) }
   expect_warning_in_sight(tab, 1280)
 
   tab.set_storage_full(false)
-  tab.type("Aim for", "Paddler")
+  aim_for(tab, "Paddler")
   expect tab.count(warning()) == 0
   before = garden_shown(tab)
   tab.reload()
@@ -124,7 +124,7 @@ test "it's in sight on every screen, however far that's scrolled" {
   tab = open_late_game()
   tab.resize(width, 800)
   tab.set_storage_full(true)
-  tab.type("Aim for", "Unicorn")
+  aim_for(tab, "Unicorn")
   for screen in Screen.all {
     tab.click(screen.label)
     for distance in [400.0, 9000.0] {
@@ -145,16 +145,14 @@ test "a tab whose moves weren't saved goes on warning, and doesn't undo another 
   second.click("Hatch their brood")
   saved = second.stored(:local, "garden")
 
-  first.type("Aim for", "Any new breed")
+  aim_for(first, "Any new breed")
   expect first.texts(css(".parent h2")) == ["Burdock the mother", "Teasel the father"]
   expect_warning_in_sight(first, 1280)
   expect second.stored(:local, "garden") == saved and second.count(warning()) == 0
 }
 
 test "moves that were made in place of a refused save are kept too, and so is its text" {
-  tab = open_tab("/")
-  tab.store(:local, "garden", "junk")
-  tab.reload()
+  tab = open_save("junk")
   tab.set_storage_full(true)
   for control in ["Hatch their brood", "Raise Pip"] {
     tab.click(control)

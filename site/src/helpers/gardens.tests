@@ -1,5 +1,6 @@
 // Gardens for tests to start from. Strands are written in notation.stet's letters.
 import random
+import ../rules/breeds { Breed }
 import ../rules/dice { loaded }
 import ../rules/garden { Garden, Seat, give_strands }
 import ../rules/gene { Gene, Pattern, Strand }
@@ -80,6 +81,8 @@ pub fn with_adults(strands: [Text]) -> Garden {
 
   garden
 }
+
+pub fn with_every_breed() -> Garden { with_adults(Breed.all.map(it => Text(it.specimen))) }
 
 // The first brood has hatched, and these have been raised.
 pub fn with_raised(ids: [Size]) -> Garden {
@@ -165,3 +168,9 @@ pub fn with_repeats_from_both_parents() -> Garden {
   garden.hatch()
   garden
 }
+
+// The page wrote this before it had aims. Pip has a horn, and is the mother at knot (6, 2).
+pub const save_before_aims: Str = embed "save_before_aims.json"
+
+// The page wrote this before it had nicknames. Pip is the mother of the second brood.
+pub const save_before_names: Str = embed "save_before_names.json"

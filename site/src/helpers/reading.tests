@@ -1,4 +1,4 @@
-// Helpers that read the page's drawings back.
+// Helpers that read back what the page draws and says.
 import test_tabs { BrowserTab, css }
 
 // How each gene should look. It's written out by hand, so that it shares no mistake with the views.
@@ -90,3 +90,22 @@ pub fn all_fit(tab: BrowserTab, frame: Str, selector: Str) -> Bool {
       and box.y + box.height <= outer.y + outer.height
   })
 }
+
+pub fn aim_shown(tab: BrowserTab) -> Text { tab.texts(css(".aim option:checked")).join(", ") }
+
+// Expects Strands to say that Fig and Nib had this mother, and Burdock as their father.
+pub fn expect_mother_on_strands(tab: BrowserTab, name: Str) {
+  tab.click("Strands")
+  tab.type("Caterpillar", "Nib (brood 2)")
+  expect tab.texts(css(".diagram header small")) == ["from Burdock", "from {name}"]
+
+  tab.type("Caterpillar", "Fig (brood 2)")
+  expect tab.texts(css(".diagram header small")) == ["from {name}", "from Burdock"]
+  expect tab.texts(css("[data-strand=worn] .era"))
+    == ["Brood 2, in {name}", "Long ago, in the wild"]
+  tab.click(css("[data-strand=worn] summary"))
+  expect tab.texts(css("[data-strand=worn] details p"))[1]
+    == "Gene 4 repeats gene 3. It began when {name}'s strands crossed for brood 2."
+}
+
+pub fn goal_shown(tab: BrowserTab) -> Text { tab.texts(css(".goal p")).join(" ") }

@@ -1,17 +1,12 @@
 import json
-import test_tabs { BrowserTab, css, open_tab }
-import ../helpers/gardens { late_game }
-import ../helpers/playing { open_garden }
+import test_tabs { css, open_tab }
+import ../helpers/gardens { late_game, save_before_aims }
+import ../helpers/playing { aim_for, open_garden, open_save }
+import ../helpers/reading { aim_shown, goal_shown }
 import ../rules/garden { Garden }
 import ../screens { Screen }
 
 with test_tabs
-
-pub fn aim_for(tab: BrowserTab, title: Str) { tab.type("Aim for", title) }
-
-pub fn aim_shown(tab: BrowserTab) -> Text { tab.texts(css(".aim option:checked")).join(", ") }
-
-fn goal(tab: BrowserTab) -> Text { tab.texts(css(".goal p")).join(" ") }
 
 test "the aims are nothing, any new breed and the twelve breeds, on every screen" {
   tab = open_tab("/")
@@ -25,13 +20,13 @@ test "the aims are nothing, any new breed and the twelve breeds, on every screen
 
 test "an aimed-for breed and its hint replace the suggestion" {
   tab = open_tab("/")
-  suggestion = goal(tab)
+  suggestion = goal_shown(tab)
   expect suggestion.starts_with("Next, raise one with a spare pair of legs.")
   aim_for(tab, "Paddler")
-  expect goal(tab)
+  expect goal_shown(tab)
     == "A Paddler has a paddle. Slip at the waves for spare middle legs, and feed cress."
   aim_for(tab, each("Nothing", "Any new breed"))
-  expect goal(tab) == suggestion
+  expect goal_shown(tab) == suggestion
 }
 
 test "the aim outlasts a reload, and is the same in a second tab" {
@@ -66,13 +61,8 @@ test "a tab that's behind sets no aim, and doesn't show the one that it refused"
   expect tab.stored(:local, "garden") == newer and aim_shown(tab) == "Nothing"
 }
 
-// The page wrote this before it had aims. Pip has a horn, and is the mother at knot (6, 2).
-const save_before_aims: Str = embed "../save_before_aims.json"
-
 test "a garden that was saved before there were aims opens as it was" {
-  tab = open_tab("/")
-  tab.store(:local, "garden", save_before_aims.trim())
-  tab.reload()
+  tab = open_save(save_before_aims.trim())
   expect aim_shown(tab) == "Nothing" and tab.count(css(".alert")) == 0
   expect tab.texts(css(".adult h3")) == ["Quince", "Pip", "Burdock", "Sorrel", "Teasel"]
   expect tab.texts(css(".parent h2")) == ["Pip the mother", "Sorrel the father"]

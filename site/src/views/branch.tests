@@ -1,5 +1,5 @@
 import test_tabs { css, open_tab }
-import ../helpers/playing { open_late_game }
+import ../helpers/playing { hatched, open_late_game }
 import ../helpers/reading { drawn }
 
 with test_tabs
@@ -28,8 +28,7 @@ test "an adult's features and markings are those of its worn strand" {
 }
 
 test "a card also shows the carried strand, and says that it is" {
-  tab = open_tab("/")
-  tab.click("Hatch their brood")
+  tab = hatched()
   tab.click("Raise Pip")
   card = ".adult[aria-label=Pip]"
   expect drawn(tab, "{card} .segment")

@@ -1,6 +1,6 @@
-import test_tabs { BrowserTab, css, open_tab }
+import test_tabs { BrowserTab, css }
 import ../helpers/gardens { overgrown, with_mother_twice_pip, with_original_pip }
-import ../helpers/playing { open_garden }
+import ../helpers/playing { hatched, open_garden }
 import ../helpers/reading { drawn }
 import ../rules/notation { spell }
 import ../rules/trade { Crossing }
@@ -8,8 +8,7 @@ import ../rules/trade { Crossing }
 with test_tabs
 
 test "a new repeat is traced to its brood, its parent and its source" {
-  tab = open_tab("/")
-  tab.click("Hatch their brood")
+  tab = hatched()
   tab.click("Quince's strand diagram")
   expect tab.texts(css(".diagram header small")) == ["from Sorrel", "from Burdock"]
   expect tab.texts(css("[data-strand=worn] .era"))
@@ -25,8 +24,7 @@ test "a new repeat is traced to its brood, its parent and its source" {
 }
 
 test "the short sibling's repeats have lost their source" {
-  tab = open_tab("/")
-  tab.click("Hatch their brood")
+  tab = hatched()
   tab.click("Strands")
   tab.type("Caterpillar", "Mallow (brood 1)")
   expect tab.count(css("[data-strand=worn] .parted")) == 2
@@ -48,8 +46,7 @@ test "a strand with no copies has just a straight line for each gene" {
 }
 
 test "one that's been raised and let go still has its own diagram in the nursery" {
-  tab = open_tab("/")
-  tab.click("Hatch their brood")
+  tab = hatched()
   tab.click("Raise Pip")
   tab.click("Let Pip go")
   tab.click("Let go")
@@ -58,8 +55,7 @@ test "one that's been raised and let go still has its own diagram in the nursery
 }
 
 test "repeats from two generations have their own rows, the newest on top" {
-  tab = open_tab("/")
-  tab.click("Hatch their brood")
+  tab = hatched()
   tab.click("Raise Pip")
   tab.click("The pair")
   tab.click("Mother: Pip")

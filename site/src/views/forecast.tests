@@ -1,13 +1,10 @@
 // The chances and the advice, read back from each screen that shows them.
 import json
 import test_tabs { BrowserTab, css, open_tab }
-import ../helpers/gardens { pip, with_adults, with_mother_pip, with_young_pip }
-import ../helpers/playing { open_garden }
-import ../rules/breeds { Breed }
+import ../helpers/gardens { pip, with_adults, with_every_breed, with_mother_pip, with_young_pip }
+import ../helpers/playing { aim_for, feed, hatched, of_pip, open_garden }
 import ../rules/dice { loaded }
 import ../rules/garden { Garden, Seat }
-import ./aim { aim_for }
-import ./nursery { feed_pip, hatched, of_pip }
 
 with test_tabs
 
@@ -39,13 +36,13 @@ test "Pip's chance of a horn is 50% until the second thistle settles it" {
   aim_for(tab, "Unicorn")
   tab.click("Hatch their brood")
   expect nursery(tab) == ["50%, Thistle", "no chance", "no chance", "no chance"]
-  feed_pip(tab, "Thistle")
+  feed(tab, "Pip", "Thistle")
   expect nursery(tab)[0] == "50%, Thistle"
 
   var (before, endings) = (tab.stored(:local, "garden"), Set<Text>())
   for _ in 0..12 {
     tab.store(:local, "garden", before)
-    feed_pip(tab, "Thistle")
+    feed(tab, "Pip", "Thistle")
     endings.add("{tab.texts(of_pip(".tone-special"))[0]}: {nursery(tab)[0]}")
   }
 
@@ -256,7 +253,7 @@ test "Best pair can seat one that can't cross, and a partner that has no chance"
 }
 
 test "once the field guide is complete, no number of broods would bring a new breed" {
-  tab = open_garden(with_adults(Breed.all.map(it => Text(it.specimen))))
+  tab = open_garden(with_every_breed())
   aim_for(tab, "Any new breed")
   expect tab.is_disabled("Best pair") and pair(tab).ends_with("; no chance")
   expect tab.texts(css(".out-of-reach"))

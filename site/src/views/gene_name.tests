@@ -1,6 +1,7 @@
 import json
 import test_tabs { BrowserTab, css, open_blank_tab, open_tab, wait }
 import ../helpers/gardens { late_game, overgrown }
+import ../helpers/playing { hatched, of_pip }
 import ../helpers/reading { genes_drawn }
 import ../rules/garden { Garden }
 
@@ -176,12 +177,11 @@ test "a name follows its tile when a finger scrolls the page" {
 }
 
 test "a name doesn't outlast its gene" {
-  tab = open_tab("/")
-  tab.click("Hatch their brood")
+  tab = hatched()
   wait(2s)
   tab.click(tile("[aria-label='Young Pip']", 6))
   expect names_shown(tab) == ["middle legs"]
-  tab.press_in(css("[aria-label='Young Pip'] [data-leaf=Cress]"), "enter")
+  tab.press_in(of_pip("[data-leaf=Cress]"), "enter")
   wait(100ms)
   expect names_shown(tab).is_empty()
 }

@@ -1,11 +1,10 @@
 import test_tabs { css, open_tab }
-import ../helpers/gardens { with_adults }
-import ../helpers/playing { open_garden }
-import ../rules/breeds { Breed }
+import ../helpers/gardens { with_every_breed }
+import ../helpers/playing { aim_for, hatched, open_garden }
+import ../helpers/reading { goal_shown }
 
 test "raising a new breed fills its plate once, and moves the goal on" with test_tabs {
-  tab = open_tab("/")
-  tab.click("Hatch their brood")
+  tab = hatched()
   expect tab.texts(css(".goal strong")) == ["Next, raise one with a spare pair of legs."]
   tab.click("Raise Quince")
   tab.click("Raise Pip")
@@ -21,14 +20,14 @@ test "a complete field guide has no shadows, and there's nothing to raise next" 
   fresh.click("Field guide")
   expect fresh.count(css(".shadow")) == 12
 
-  tab = open_garden(with_adults(Breed.all.map(it => Text(it.specimen))))
+  tab = open_garden(with_every_breed())
   for aim in ["Any new breed", "Nothing"] {
-    tab.type("Aim for", aim)
-    expect tab.texts(css(".goal p")) == ["Your field guide is complete. Breed whatever you like."]
+    aim_for(tab, aim)
+    expect goal_shown(tab) == "Your field guide is complete. Breed whatever you like."
   }
 
-  tab.type("Aim for", "Stag")
-  expect tab.texts(css(".goal p"))[0].starts_with("A Stag has 3 horns.")
+  aim_for(tab, "Stag")
+  expect goal_shown(tab).starts_with("A Stag has 3 horns.")
   tab.click("Field guide")
   expect tab.count(css(".shadow")) == 0 and tab.count(css(".plate .credit")) == 12
 }

@@ -1,10 +1,8 @@
 import test_tabs { BrowserTab, css }
 import ../helpers/gardens { pip, with_young, with_young_pip }
-import ../helpers/playing { open_garden }
+import ../helpers/playing { aim_for, feed, hatched, of_young, open_garden }
 import ../rules/breeds { Breed }
 import ../rules/caterpillar { name_for }
-import ./aim { aim_for }
-import ./nursery { feed_pip, hatched }
 
 with test_tabs
 
@@ -62,7 +60,7 @@ test "hatching asks about one whose advice is Raise, though the field guide has 
 test "one that has eaten is named, with no breed if it's of none that's missing" {
   tab = hatched()
   tab.click("Raise Pip")
-  tab.click(css("[aria-label='Young Quince'] [data-leaf=Glowwort]"))
+  tab.click(of_young("Quince", "[data-leaf=Glowwort]"))
   hatch_again(tab)
   expect tab.is_visible("Leave Quince behind?") and mentioned(tab) == ["Quince"]
   expect not question(tab).contains("field guide")
@@ -70,7 +68,7 @@ test "one that has eaten is named, with no breed if it's of none that's missing"
 
 test "one that can't be raised isn't named, though it has eaten and has a spare pair" {
   tab = hatched()
-  feed_pip(tab, "Cress")
+  feed(tab, "Pip", "Cress")
   hatch_again(tab)
   expect mentioned(tab) == ["Quince", "Spare Boots"]
 }

@@ -1,22 +1,9 @@
-import test_tabs { BrowserTab, css, open_tab, wait }
+import test_tabs { css, open_tab }
 import ../helpers/gardens { with_young_pip }
-import ../helpers/playing { open_garden }
+import ../helpers/playing { aim_for, feed, hatched, of_pip, of_young, open_garden }
 import ../helpers/reading { all_fit, drawn }
 
 with test_tabs
-
-pub fn hatched() -> BrowserTab {
-  tab = open_tab("/")
-  tab.click("Hatch their brood")
-  tab
-}
-
-pub fn of_pip(selector: Str) -> Text { css("[aria-label='Young Pip'] {selector}") }
-
-pub fn feed_pip(tab: BrowserTab, leaf: Str) {
-  tab.click(of_pip("[data-leaf={leaf}]"))
-  wait(500ms)
-}
 
 test "the nursery says when it's empty" {
   tab = open_tab("/")
@@ -64,15 +51,10 @@ test "one that's born short of legs, or loses them, can't be raised" {
 
 test "one that can't be raised is told so, and can still eat" {
   tab = hatched()
-  tansy = "[aria-label='Young Tansy']"
-  expect tab.texts(css("{tansy} .news"))
+  expect tab.texts(of_young("Tansy", ".news"))
     == ["It can't climb to the branch, so it will live in the clover."]
-  for _ in 0..2 {
-    tab.click(css("{tansy} [data-leaf=Cress]"))
-    wait(500ms)
-  }
-
-  expect tab.texts(css("{tansy} li"))
+  for _ in 0..2 { feed(tab, "Tansy", "Cress") }
+  expect tab.texts(of_young("Tansy", "li"))
     == ["6 segments", "no middle legs", "1 paddle", "no hind legs"]
   expect tab.is_disabled("Raise Tansy")
 }
@@ -89,7 +71,7 @@ test "one that's been raised and let go keeps its card, and can't be made a pare
 
 test "three leaves fill it up" {
   tab = hatched()
-  for _ in 0..3 { feed_pip(tab, "Thistle") }
+  for _ in 0..3 { feed(tab, "Pip", "Thistle") }
   tab.focus("Back to the pair")
   expect tab.count(of_pip(".leaf[disabled]")) == 3
 }
@@ -119,8 +101,8 @@ test "hatching again asks first, if it would lose one that's been fed" {
 
 test "the gene that was smudged last is highlighted" {
   tab = hatched()
-  feed_pip(tab, "Thistle")
-  feed_pip(tab, "Glowwort")
+  feed(tab, "Pip", "Thistle")
+  feed(tab, "Pip", "Glowwort")
 
   // Pip's hind legs are its eighth gene, whose middle is at 352.
   expect tab.attribute(of_pip(".highlight"), "x") == "329"
@@ -130,13 +112,13 @@ test "the gene that was smudged last is highlighted" {
 test "a risky leaf takes the last pair about as often as it says" {
   set_time_limit(120s)
   tab = hatched()
-  feed_pip(tab, "Thistle")
+  feed(tab, "Pip", "Thistle")
   before = tab.stored(:local, "garden")
   var losses = 0
   for _ in 0..100 {
     tab.store(:local, "garden", before)
     expect tab.texts(of_pip(".odds"))[0] == "1 in 2 risk"
-    feed_pip(tab, "Thistle")
+    feed(tab, "Pip", "Thistle")
     if tab.is_disabled("Raise Pip") { losses += 1 }
   }
 
@@ -145,9 +127,9 @@ test "a risky leaf takes the last pair about as often as it says" {
 
 test "a leaf goes to the youngster whose button it is" {
   tab = hatched()
-  tab.click(css("[aria-label='Young Quince'] [data-leaf=Glowwort]"))
+  tab.click(of_young("Quince", "[data-leaf=Glowwort]"))
   expect tab.texts(css(".youngster .tone-special")) == ["1 lamp bud"]
-  expect tab.texts(css("[aria-label='Young Quince'] .tone-special")) == ["1 lamp bud"]
+  expect tab.texts(of_young("Quince", ".tone-special")) == ["1 lamp bud"]
 }
 
 test "each leaf shows the odds for its own pattern" {
@@ -163,7 +145,7 @@ test "each leaf shows the odds for its own pattern" {
 test "each youngster's buttons lie inside its card, however narrow that is" {
   set_time_limit(120s)
   tab = hatched()
-  tab.type("Aim for", each("Nothing", "Any new breed"))
+  aim_for(tab, each("Nothing", "Any new breed"))
   for width in [320, 360, 720, 1080] {
     tab.resize(width, 800)
     expect not tab.overflows_horizontally(css("html"))

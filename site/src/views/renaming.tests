@@ -1,8 +1,8 @@
 import json
 import test_tabs { BrowserTab, css, open_tab, role }
-import ../helpers/gardens { bobbin, damson, late_game, pip, renamed }
-import ../names { expect_mother_on_strands }
-import ../saves { save_before_names }
+import ../helpers/gardens { bobbin, damson, late_game, pip, renamed, save_before_names }
+import ../helpers/playing { aim_for, hatched, open_save }
+import ../helpers/reading { expect_mother_on_strands }
 
 with test_tabs
 
@@ -13,8 +13,7 @@ fn rename(tab: BrowserTab, was: Str, typed: Str) {
 }
 
 fn open_with_pip() -> BrowserTab {
-  tab = open_tab("/")
-  tab.click("Hatch their brood")
+  tab = hatched()
   tab.click("Raise Pip")
   tab
 }
@@ -108,7 +107,7 @@ test "a refused name can be mended, markup is only text, and an empty name gives
 
 test "a mother keeps her place, and her young name her, whether they hatched before or after" {
   tab = open_with_pip()
-  tab.type("Aim for", "Any new breed")
+  aim_for(tab, "Any new breed")
   tab.click("The pair")
   tab.click("Best pair")
   is_renamed_first = each(false, true)
@@ -133,9 +132,7 @@ test "a walk on the night trail goes on under the new name" {
 }
 
 test "an adult from a garden that was saved before there were nicknames can be renamed" {
-  tab = open_tab("/")
-  tab.store(:local, "garden", save_before_names.trim())
-  tab.reload()
+  tab = open_save(save_before_names.trim())
   expect tab.count(css(".alert")) == 0
   expect_mother_on_strands(tab, "Pip")
   rename(tab, "Pip", "Sir Boots")
@@ -205,9 +202,7 @@ test "a garden that was saved with such names opens, shows none of them, and can
   var saved =
     json.encode(renamed(renamed(renamed(late_game(), pip, "#1"), bobbin, "#2"), damson, "#3"))
   for i, name in ["\u{200b}", reversing, towering] { saved = saved.replace("#{i + 1}", name) }
-  tab = open_tab("/")
-  tab.store(:local, "garden", saved)
-  tab.reload()
+  tab = open_save(saved)
   expect tab.count(css(".alert")) == 0
   expect tab.texts(css(".adult h3")) == ["Damson", "Bobbin", "Pip", "Burdock", "Sorrel", "Teasel"]
   tab.click("Damson's strand diagram")
