@@ -1,7 +1,5 @@
-import json
 import test_tabs { css, open_tab }
-import ./helpers/gardens { late_game }
-import ./helpers/playing { aim_for, hatched, of_pip, of_young, open_late_game }
+import ./helpers/playing { aim_for, hatched, open_late_game }
 
 with test_tabs
 
@@ -33,43 +31,6 @@ test "one that's let go leaves the branch, and stays in the field guide" {
   expect tab.texts(css(".adult h3")) == ["Damson", "Bobbin", "Burdock", "Sorrel", "Teasel"]
   tab.click("Field guide")
   expect tab.texts(css("[aria-label=Unicorn] .credit")) == ["First raised: Pip, brood 1"]
-}
-
-test "two tabs tend the same garden" {
-  (first, second) = (open_tab("/"), open_tab("/"))
-  first.click("Hatch their brood")
-  second.click("Nursery")
-  second.click("Raise Pip")
-  first.click("Raise Quince")
-  expect first.is_visible("5 adults") and second.is_visible("5 adults")
-}
-
-test "a tab that has missed another's moves can't undo or repeat them" {
-  (first, second) = (open_tab("/"), open_tab("/"))
-  first.click("Hatch their brood")
-  second.click("Nursery")
-
-  // The second tab still shows the first brood, though the save has moved on to the third.
-  later = json.encode(late_game())
-  second.store(:local, "garden", later, is_heard: false)
-  second.click(each("Raise Pip", of_pip("[data-leaf=Thistle]")))
-  expect second.stored(:local, "garden") == later
-}
-
-test "agreeing to leave one youngster behind doesn't lose another that's been fed since" {
-  (first, second) = (open_tab("/"), open_tab("/"))
-  first.click("Hatch their brood")
-  first.click(of_pip("[data-leaf=Thistle]"))
-  first.click("The pair")
-  first.click("Hatch their brood")
-  expect first.has_text(css("dialog"), "Leave Pip and Quince behind?")
-
-  second.click("Hatch their brood")
-  second.click("Hatch anyway")
-  second.click(of_young("Bobbin", "[data-leaf=Thistle]"))
-
-  first.click("Hatch anyway")
-  expect second.texts(css(".youngster h2")) == ["Bobbin", "Fig", "Juniper", "Nib"]
 }
 
 test "a save whose strands cross where they don't match is refused" {

@@ -37,3 +37,12 @@ pub fn feed(tab: BrowserTab, name: Str, leaf: Str) {
   tab.click(of_young(name, "[data-leaf={leaf}]"))
   wait(500ms)
 }
+
+pub fn best_knot(seat: Str) -> Text { css("[aria-label={seat}] header button", text: "Best knot") }
+
+// A new garden in which Pip has been raised.
+pub fn open_with_pip() -> BrowserTab {
+  tab = hatched()
+  tab.click("Raise Pip")
+  tab
+}

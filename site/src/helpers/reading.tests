@@ -1,5 +1,6 @@
 // Helpers that read back what the page draws and says.
 import test_tabs { BrowserTab, css }
+import ./gardens { pip }
 
 // How each gene should look. It's written out by hand, so that it shares no mistake with the views.
 table gene_that_has(shade: Str, marks: Str, growth: Str) -> Str? {
@@ -109,3 +110,16 @@ pub fn expect_mother_on_strands(tab: BrowserTab, name: Str) {
 }
 
 pub fn goal_shown(tab: BrowserTab) -> Text { tab.texts(css(".goal p")).join(" ") }
+
+// Expects each screen of `open_with_pip` to call Pip by this name.
+pub fn expect_pip_is_called(tab: BrowserTab, name: Str) {
+  expect tab.texts(css(".adult h3")) == [name, "Burdock", "Sorrel", "Teasel"]
+  tab.click("Nursery")
+  expect tab.texts(css(".youngster h2")) == [name, "Mallow", "Quince", "Tansy"]
+  tab.click("Strands")
+  expect tab.texts(css("[aria-label=Caterpillar] [value='{pip}']")) == ["{name} (brood 1)"]
+  tab.click("Night trail")
+  expect tab.texts(css(".caption p")) == ["{name} waits in the moonlight."]
+  tab.click("Field guide")
+  expect tab.texts(css("[aria-label='Spare Boots'] .credit")) == ["First raised: {name}, brood 1"]
+}

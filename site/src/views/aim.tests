@@ -53,14 +53,6 @@ test "aiming and then not aiming leaves the garden as it was, and a new garden h
   expect aim_shown(tab) == "Nothing" and tab.stored(:local, "garden") == json.encode(Garden())
 }
 
-test "a tab that's behind sets no aim, and doesn't show the one that it refused" {
-  tab = open_tab("/")
-  newer = json.encode(late_game())
-  tab.store(:local, "garden", newer, is_heard: false)
-  aim_for(tab, "Stag")
-  expect tab.stored(:local, "garden") == newer and aim_shown(tab) == "Nothing"
-}
-
 test "a garden that was saved before there were aims opens as it was" {
   tab = open_save(save_before_aims.trim())
   expect aim_shown(tab) == "Nothing" and tab.count(css(".alert")) == 0

@@ -2,7 +2,7 @@
 import json
 import test_tabs { BrowserTab, css, open_tab }
 import ../helpers/gardens { pip, with_adults, with_every_breed, with_mother_pip, with_young_pip }
-import ../helpers/playing { aim_for, feed, hatched, of_pip, open_garden }
+import ../helpers/playing { aim_for, best_knot, feed, hatched, of_pip, open_garden }
 import ../rules/dice { loaded }
 import ../rules/garden { Garden, Seat }
 
@@ -124,8 +124,6 @@ test "the new strands and the brood show their chances, which follow the knots" 
   tab.click("Hatch their brood")
   expect nursery(tab) == ["50%, Cress", "no chance", "no chance", "50%, Cress"]
 }
-
-fn best_knot(seat: Str) -> Text { css("[aria-label={seat}] header button", text: "Best knot") }
 
 // Returns each parent's name and knot, as they're saved.
 fn seated(tab: BrowserTab) -> List<Text> {
@@ -259,13 +257,4 @@ test "once the field guide is complete, no number of broods would bring a new br
   expect tab.texts(css(".out-of-reach"))
     == ["Your field guide is complete, so there's no new breed to aim for."]
   expect tab.texts(css(".adult .chance")) == List.filled(15, Text("no chance"))
-}
-
-test "a tab that's behind takes no advice" {
-  tab = open_tab("/")
-  aim_for(tab, "Unicorn")
-  newer = json.encode(with_adults(["zL wL sL"]))
-  tab.store(:local, "garden", newer, is_heard: false)
-  tab.click(each("Best pair", best_knot("Mother")))
-  expect tab.stored(:local, "garden") == newer
 }

@@ -1,6 +1,6 @@
 import test_tabs { BrowserTab, css }
 import ../helpers/gardens { pip, with_young, with_young_pip }
-import ../helpers/playing { aim_for, feed, hatched, of_young, open_garden }
+import ../helpers/playing { aim_for, feed, hatched, of_pip, of_young, open_garden }
 import ../rules/breeds { Breed }
 import ../rules/caterpillar { name_for }
 
@@ -30,6 +30,18 @@ test "hatching asks before it drops a new breed, though nobody has eaten" {
   tab.click("Back to the nursery")
   expect tab.stored(:local, "garden") == before
 
+  hatch_again(tab)
+  tab.click("Hatch anyway")
+  expect tab.texts(css(".youngster h2")) == ["Bobbin", "Fig", "Juniper", "Nib"]
+}
+
+test "hatching again asks first, if it would lose one that's been fed" {
+  tab = hatched()
+  tab.click(of_pip("[data-leaf=Thistle]"))
+  hatch_again(tab)
+  expect tab.has_text(css("dialog"), "Pip")
+  tab.click("Back to the nursery")
+  expect tab.is_visible("Raise Pip")
   hatch_again(tab)
   tab.click("Hatch anyway")
   expect tab.texts(css(".youngster h2")) == ["Bobbin", "Fig", "Juniper", "Nib"]

@@ -85,20 +85,6 @@ test "a raised one joins the branch, and can be a parent" {
   expect tab.texts(css(".parent h2")) == ["Pip the mother", "Sorrel the father"]
 }
 
-test "hatching again asks first, if it would lose one that's been fed" {
-  tab = hatched()
-  tab.click(of_pip("[data-leaf=Thistle]"))
-  tab.click("The pair")
-  tab.click("Hatch their brood")
-  expect tab.has_text(css("dialog"), "Pip")
-  tab.click("Back to the nursery")
-  expect tab.is_visible("Raise Pip")
-  tab.click("The pair")
-  tab.click("Hatch their brood")
-  tab.click("Hatch anyway")
-  expect tab.texts(css(".youngster h2")) == ["Bobbin", "Fig", "Juniper", "Nib"]
-}
-
 test "the gene that was smudged last is highlighted" {
   tab = hatched()
   feed(tab, "Pip", "Thistle")

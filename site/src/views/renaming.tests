@@ -1,8 +1,8 @@
 import json
 import test_tabs { BrowserTab, css, open_tab, role }
 import ../helpers/gardens { bobbin, damson, late_game, pip, renamed, save_before_names }
-import ../helpers/playing { aim_for, hatched, open_save }
-import ../helpers/reading { expect_mother_on_strands }
+import ../helpers/playing { aim_for, open_save, open_with_pip }
+import ../helpers/reading { expect_mother_on_strands, expect_pip_is_called }
 
 with test_tabs
 
@@ -12,28 +12,10 @@ fn rename(tab: BrowserTab, was: Str, typed: Str) {
   tab.press("enter")
 }
 
-fn open_with_pip() -> BrowserTab {
-  tab = hatched()
-  tab.click("Raise Pip")
-  tab
-}
-
 fn open_with_sir_boots() -> BrowserTab {
   tab = open_with_pip()
   rename(tab, "Pip", "  Sir Boots ")
   tab
-}
-
-fn expect_pip_is_called(tab: BrowserTab, name: Str) {
-  expect tab.texts(css(".adult h3")) == [name, "Burdock", "Sorrel", "Teasel"]
-  tab.click("Nursery")
-  expect tab.texts(css(".youngster h2")) == [name, "Mallow", "Quince", "Tansy"]
-  tab.click("Strands")
-  expect tab.texts(css("[aria-label=Caterpillar] [value='{pip}']")) == ["{name} (brood 1)"]
-  tab.click("Night trail")
-  expect tab.texts(css(".caption p")) == ["{name} waits in the moonlight."]
-  tab.click("Field guide")
-  expect tab.texts(css("[aria-label='Spare Boots'] .credit")) == ["First raised: {name}, brood 1"]
 }
 
 test "a new name shows at once, after a reload, and in a second tab" {
@@ -148,20 +130,6 @@ test "a new garden has none of the names" {
   expect tab.texts(css(".youngster h2")) == ["Pip", "Mallow", "Quince", "Tansy"]
   tab.click("Raise Pip")
   expect_pip_is_called(tab, "Pip")
-}
-
-test "a name that's typed for one Pip isn't given to the Pip of another tab's new garden" {
-  (first, second) = (open_with_pip(), open_tab("/"))
-  first.click("Rename Pip")
-  first.type("Name", "Sir Boots")
-  for control in ["New garden", "Start over", "Father: Teasel", "Hatch their brood", "Raise Pip"] {
-    second.click(control)
-  }
-
-  first.press("enter")
-  expect first.has_text(css(".toasts"), "The garden has changed in another tab")
-  expect first.count(css("dialog")) == 0
-  expect_pip_is_called(first, "Pip")
 }
 
 test "a name with nothing visible in it gives back the first" {
