@@ -1,15 +1,15 @@
 #!/usr/bin/env node
 // From 320 wide up, no screen scrolls sideways, and each card holds its buttons with their words whole.
-import { readFileSync } from "node:fs"
+import { holds } from "./support/boxes.mjs"
 import { expectNone, inChromium } from "./support/chromium.mjs"
+import { overgrown } from "./support/gardens.mjs"
 
 // This runs in the page.
-function faultsInLayout() {
+function faultsInLayout(holds) {
   const faults = []
   const { scrollWidth, clientWidth } = document.documentElement
   if (scrollWidth > clientWidth) faults.push(`the page is ${scrollWidth} wide`)
 
-  const holds = (a, b) => a.left <= b.left && b.right <= a.right && a.top <= b.top && b.bottom <= a.bottom
   for (const button of document.querySelectorAll("main .paper button")) {
     const [box, card] = [button, button.closest(".paper")].map(it => it.getBoundingClientRect())
     if (!holds(card, box)) faults.push(`"${button.ariaLabel ?? button.textContent}" sticks out of its card`)
@@ -38,7 +38,7 @@ async function tryEveryScreen(tab, garden) {
     for (const [width, typeSize] of [...windows, [390, 20], [320, 20]]) {
       await tab.send("Page.setFontSizes", { fontSizes: { standard: typeSize } })
       await tab.resize(width)
-      expectNone(await tab.run(faultsInLayout), `${screen} of ${garden}, at ${width} wide with type of ${typeSize}`)
+      expectNone(await tab.run(faultsInLayout, holds), `${screen} of ${garden}, at ${width} wide with type of ${typeSize}`)
     }
   }
 }
@@ -51,7 +51,6 @@ await inChromium(async tab => {
   await tab.pick("Any new breed")
   await tryEveryScreen(tab, "a garden with an aim")
 
-  const overgrown = JSON.parse(readFileSync(new URL("support/nine_rows.json", import.meta.url)))
   await tab.open({ ...overgrown, nicknames: [[overgrown.mother.parent.id, "W".repeat(16)]] })
   await tab.pick("Any new breed")
   await tryEveryScreen(tab, "a garden with 18 genes and the longest name")

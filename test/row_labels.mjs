@@ -1,27 +1,25 @@
 #!/usr/bin/env node
 // A diagram's row labels can be read without the zoom, and it's plain which row each one names.
-import { readFileSync } from "node:fs"
+import { holds, overlap } from "./support/boxes.mjs"
 import { expectNone, inChromium } from "./support/chromium.mjs"
+import { overgrown } from "./support/gardens.mjs"
 
 // This runs in the page, and goes by what's on the screen.
-function faultsInDiagrams() {
+function faultsInDiagrams(holds, overlap) {
   const faults = []
-  const overlap = (a, b) => a.left < b.right && b.left < a.right && a.top < b.bottom && b.top < a.bottom
-  const holds = (a, b) => a.left <= b.left && b.right <= a.right && a.top <= b.top && b.bottom <= a.bottom
   const boxes = (within, selector) => [...within.querySelectorAll(selector)].map(it => it.getBoundingClientRect())
   const genes = Math.max(...[...document.querySelectorAll(".diagram")].map(it => boxes(it, ".tile").length))
 
   for (const sheet of document.querySelectorAll(".diagram")) {
     const [frame] = boxes(sheet, ".zoomable-frame")
-    const rows = boxes(sheet, "rect[x='12']")
+    const rows = boxes(sheet, ".band")
     const drawn = boxes(sheet, ".original, .offshoot > *, .tile, .segment, button")
     const labels = [...sheet.querySelectorAll(".era")]
     if (labels.length === 0 || labels.length !== rows.length) faults.push("the labels and the rows don't pair up")
 
     for (const [i, label] of labels.entries()) {
       const words = document.createTreeWalker(label, NodeFilter.SHOW_TEXT).nextNode()
-      const holder = words.parentElement
-      const size = parseFloat(getComputedStyle(holder).fontSize) * (holder.getScreenCTM?.().a ?? 1)
+      const size = parseFloat(getComputedStyle(words.parentElement).fontSize)
       if (size < 11) faults.push(`"${words.data}" is in type of ${size.toFixed(1)} pixels`)
 
       // A space may hang past the end of its line, so each word is measured by itself.
@@ -55,10 +53,7 @@ await inChromium(async tab => {
   await tab.click("The pair", "Best pair", "Hatch their brood")
   const withFig = await tab.saved()
 
-  // This is `overgrown(1)` from helpers/gardens.tests. Echo 8 wears 18 genes, whose repeats take nine rows.
-  const withEcho = JSON.parse(readFileSync(new URL("support/nine_rows.json", import.meta.url)))
-
-  for (const [garden, subject] of [[withFig, "Fig (brood 2)"], [withEcho, "Echo 8 (brood 84)"]]) {
+  for (const [garden, subject] of [[withFig, "Fig (brood 2)"], [overgrown, "Echo 8 (brood 84)"]]) {
     for (const name of [null, "W".repeat(16), "🐛".repeat(16), "虫".repeat(16), "שלום", "a b c d e f g hi"]) {
       // All who hatched before the last brood get the name, so that every parent has it.
       const ids = Array.from({ length: name ? (garden.broods - 1) * 4 : 0 }, (_, i) => i + 3)
@@ -67,7 +62,7 @@ await inChromium(async tab => {
       await tab.pick(subject)
       for (const width of [390, 480, 720, 960, 1280, 1920]) {
         await tab.resize(width)
-        expectNone(await tab.run(faultsInDiagrams), `${subject} at ${width} wide, with ${name ?? "no names"}`)
+        expectNone(await tab.run(faultsInDiagrams, holds, overlap), `${subject} at ${width} wide, with ${name ?? "no names"}`)
       }
     }
   }

@@ -19,11 +19,6 @@ fn expect_warning_in_sight(tab: BrowserTab, width: Int) {
   }
 }
 
-fn dismiss_if_possible(tab: BrowserTab) {
-  button = css("[role=alert] button")
-  if tab.count(button) > 0 { tab.click(button) }
-}
-
 fn play_with_storage_full() -> BrowserTab {
   tab = open_tab("/")
   tab.resize(390, 800)
@@ -33,18 +28,15 @@ fn play_with_storage_full() -> BrowserTab {
   tab.click("Raise Quince")
   expect_warning_in_sight(tab, 390)
 
-  dismiss_if_possible(tab)
   tab.click("Rename Pip")
   tab.type("Name", "Sir Boots")
   tab.press("enter")
   expect_warning_in_sight(tab, 390)
 
-  dismiss_if_possible(tab)
   for control in ["The pair", "Hatch their brood"] { tab.click(control) }
   expect tab.texts(css(".youngster h2")) == ["Bobbin", "Fig", "Juniper", "Nib"]
   expect_warning_in_sight(tab, 390)
 
-  dismiss_if_possible(tab)
   tab.click("Father: Teasel")
   expect tab.bounding_box(css("h1")).y < -800.0
   expect_warning_in_sight(tab, 390)
@@ -55,6 +47,17 @@ test "each move that isn't saved leaves a warning, which says what's at risk" {
   set_time_limit(120s)
   tab = play_with_storage_full()
   expect tab.has_text(warning(), "Closing or reloading the page will lose them.")
+}
+
+test "the warning can't be dismissed" {
+  tab = open_tab("/")
+  tab.set_storage_full(true)
+  tab.click("Father: Teasel")
+  expect tab.count(css("[role=alert] :is(button, a, [role=button], [tabindex])")) == 0
+  tab.click(warning())
+  tab.press("escape")
+  wait(10m)
+  expect_warning_in_sight(tab, 1280)
 }
 
 test "the first save that works keeps all those moves, and ends the warning" {
@@ -106,7 +109,6 @@ test "whatever the move, there's a warning in sight for as long as a reload woul
   tab = open_late_game()
   tab.set_storage_full(true)
   aim_for(tab, "Unicorn")
-  dismiss_if_possible(tab)
   for control in controls { tab.click(control) }
   expect_warning_in_sight(tab, 1280)
 
@@ -140,7 +142,6 @@ test "a tab whose moves weren't saved goes on warning, and doesn't undo another 
   (first, second) = (open_tab("/"), open_tab("/"))
   first.set_storage_full(true)
   first.click("Father: Teasel")
-  dismiss_if_possible(first)
   first.set_storage_full(false)
   second.click("Hatch their brood")
   saved = second.stored(:local, "garden")

@@ -41,10 +41,12 @@ function connect(browser) {
 class Tab {
   constructor(send, address) { Object.assign(this, { send, address }) }
 
-  // Calls a function in the page. It's sent as text, so it can use only its arguments.
+  // Calls a function in the page. It's sent as text, so it can use only its arguments. Those may
+  // be functions too.
   async run(code, ...args) {
+    const texts = args.map(it => typeof it === "function" ? String(it) : JSON.stringify(it ?? null))
     const { result, exceptionDetails } = await this.send("Runtime.evaluate", {
-      expression: `(${code})(...${JSON.stringify(args)})`,
+      expression: `(${code})(${texts.join(", ")})`,
       awaitPromise: true,
       returnByValue: true,
     })
