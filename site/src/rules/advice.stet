@@ -6,11 +6,8 @@ import ./best_feeding {
 }
 import ./breeds { Breed, census_tells_breed }
 import ./chance { Chance, ways }
-import ./garden { appetite }
+import ./feeding { Room }
 import ./gene { Pattern, Strand }
-
-// How many more leaves a youngster can eat.
-pub type Room = Int where 0 <= it <= appetite
 
 pub type Advice = raise | feed(Pattern)
 

@@ -2,7 +2,7 @@ import random
 import ./anatomy { can_walk }
 import ./chance { certain, odds }
 import ./dice { loaded }
-import ./feeding { smudge, targets }
+import ./feeding { appetite, smudge, targets }
 import ./gene { Form, Gene, Strand }
 import ./notation { spell, strand }
 

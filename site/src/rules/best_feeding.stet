@@ -4,7 +4,7 @@ import ./anatomy { Census, Growths, has_gene, tally }
 import ./breeds { Breed, census_tells_breed }
 import ./chance { ways }
 import ./dice { Roll }
-import ./garden { smudged_copy }
+import ./feeding { smudged_copy }
 import ./gene { Gene, Pattern, Strand, max_genes }
 
 pub spec fn has_all_legs(strand: [Gene]) -> Bool {

@@ -3,8 +3,8 @@ import ./anatomy { can_walk }
 import ./breeding { Lineup }
 import ./caterpillar { wild_count }
 import ./dice { loaded }
-import ./feeding { outlook }
-import ./garden { Garden, Seat, appetite }
+import ./feeding { appetite, outlook }
+import ./garden { Garden, Seat }
 import ./notation
 import ./trade { Crossing }
 

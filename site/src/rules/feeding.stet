@@ -4,6 +4,12 @@ import ./anatomy { can_walk, has_gene, tally }
 import ./dice { Roll, sides, sides_divide_evenly }
 import ./gene { Gene, Pattern, Strand }
 
+// How many leaves a youngster can eat.
+pub const appetite = 3
+
+// How many more leaves a youngster can eat.
+pub type Room = Int where 0 <= it <= appetite
+
 pub table leaf_name(pattern: Pattern) -> Str {
   :zigzag => "Thistle"
   :wave   => "Cress"
@@ -90,4 +96,10 @@ pub fn smudge(edit strand: Strand, leaf: Pattern, roll: Roll) -> Int? {
   at = places[roll.number % places.size]
   strand[at].form = if strand[at].form == :legs { :bud } else { :part }
   at
+}
+
+// A claim can't call a function that edits its argument, so this gives what `smudge` would leave.
+pub fn smudged_copy(take worn: Strand, leaf: Pattern, roll: Roll) -> (Strand, Int?) {
+  changed = smudge(edit worn, leaf, roll)
+  (worn, changed)
 }

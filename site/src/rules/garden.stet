@@ -1,6 +1,6 @@
 // Everything that a player has, and the moves that change it.
 import json { Json }
-import ./advice { Room, advice_for }
+import ./advice { advice_for }
 import ./aim { Aim }
 import ./anatomy { can_walk }
 import ./breeding { Lineup }
@@ -9,15 +9,12 @@ import ./caterpillar {
   Caterpillar, brood_size, egg_of, name_for, names_differ, wild_caterpillar, wild_count,
 }
 import ./dice { Roll }
-import ./feeding { smudge }
+import ./feeding { Room, appetite, smudge, smudged_copy }
 import ./gene { Gene, Pattern, Strand }
 import ./nickname { Naming, Nickname, is_fit_to_show }
 import ./prospects { lineup_chance, no_knot_does_better, ranking, two_best }
 import ./repeats { smudging_keeps_traces }
 import ./trade { Crossing }
-
-// How many leaves a youngster can eat.
-pub const appetite = 3
 
 pub table Seat | label: Str {
   mother       | "Mother"
@@ -328,12 +325,6 @@ spec fn is_after_meal(now: Youngster, was: Youngster, leaf: Pattern, roll: Roll)
   now.caterpillar == Caterpillar { ..was.caterpillar, worn }
     and now.smudged == (if changed is some(at) { was.smudged + [at] } else { was.smudged })
     and not now.is_raised
-}
-
-// A claim can't call a function that edits its argument.
-pub fn smudged_copy(take worn: Strand, leaf: Pattern, roll: Roll) -> (Strand, Int?) {
-  changed = smudge(edit worn, leaf, roll)
-  (worn, changed)
 }
 
 // Returns the breeds that it's the first of.

@@ -6,7 +6,7 @@ import ./breeding { Lineup }
 import ./breeds { Breed }
 import ./caterpillar { Caterpillar }
 import ./chance { Chance, certain, either, ways }
-import ./garden { appetite }
+import ./feeding { appetite }
 import ./gene { Strand }
 import ./trade { Crossing, can_cross, crossings, trade }
 

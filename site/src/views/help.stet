@@ -1,5 +1,5 @@
 import widgets/dialog
-import ../rules/garden { appetite }
+import ../rules/feeding { appetite }
 import ../rules/gene { max_genes }
 import ../rules/nickname { max_characters }
 import ../rules/notation
