@@ -99,6 +99,7 @@ pub fn smudge(edit strand: Strand, leaf: Pattern, roll: Roll) -> Int? {
 }
 
 // A claim can't call a function that edits its argument, so this gives what `smudge` would leave.
+// `raised_copy` does the same for `raise`, in garden/rearing.stet.
 pub fn smudged_copy(take worn: Strand, leaf: Pattern, roll: Roll) -> (Strand, Int?) {
   changed = smudge(edit worn, leaf, roll)
   (worn, changed)
