@@ -35,7 +35,7 @@ view Page() {
   <div
     class="page light"
     on.pointermove={gene_name.follow(event)}
-    on.pointerup={gene_name.let_go()}
+    on.pointerup={gene_name.end_press()}
     on.pointercancel={gene_name.cancel_press()}
   >
     <header class="masthead">

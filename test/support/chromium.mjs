@@ -79,9 +79,9 @@ class Tab {
 
   async click(...labels) {
     for (const label of labels) {
-      await this.run(wanted => {
+      await this.run(sought => {
         const controls = [...document.querySelectorAll("button, [role=tab]")]
-        controls.find(it => (it.ariaLabel ?? it.textContent).trim() === wanted).click()
+        controls.find(it => (it.ariaLabel ?? it.textContent).trim() === sought).click()
       }, label)
       await this.settle()
     }
@@ -89,8 +89,8 @@ class Tab {
 
   // Picks an option by its text, in whichever list has it.
   async pick(text) {
-    await this.run(wanted => {
-      const option = [...document.querySelectorAll("option")].find(it => it.text === wanted)
+    await this.run(sought => {
+      const option = [...document.querySelectorAll("option")].find(it => it.text === sought)
       option.selected = true
       option.parentElement.dispatchEvent(new Event("change", { bubbles: true }))
     }, text)

@@ -1,7 +1,7 @@
 // A youngster's chance of becoming one of the wanted breeds, and how to feed it for that.
 import ./anatomy { Census, Growths }
 import ./best_feeding {
-  all_win, has_all_legs, is_fit, lost_legs_never_win, meal_by_census, winning_ways,
+  all_win, has_all_legs, can_raise_as, lost_legs_never_win, meal_by_census, winning_ways,
   winning_ways_after,
 }
 import ./breeds { Breed, census_tells_breed }
@@ -21,7 +21,7 @@ pub fn chance_for(strand: Strand, room: Room, wanted: [Breed]) -> Chance {
 // Returns none if it has no chance.
 pub fn advice_for(strand: Strand, room: Room, wanted: [Breed]) -> Advice? {
   claim (result is none) == (winning_ways(strand, room, wanted) == 0)
-  claim (result is some(:raise)) == is_fit(strand, wanted)
+  claim (result is some(:raise)) == can_raise_as(strand, wanted)
 
   // The leaf gives the best chance there is. No other does so in fewer meals, or in as few and
   // further left.
@@ -132,7 +132,7 @@ spec fn share(lucky: Int, meals: Int) -> Int {
 
 spec fn census_tells_all(strand: Strand, room: Room, wanted: [Breed]) -> Bool {
   census = Census(strand)
-  is_fit(strand, wanted)
+  can_raise_as(strand, wanted)
       == (census.can_walk() and any breed in wanted { breed.fits_census(census) })
     and (census.can_walk() or winning_ways(strand, room, wanted) == 0)
 }

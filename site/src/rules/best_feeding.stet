@@ -13,7 +13,7 @@ pub spec fn has_all_legs(strand: [Gene]) -> Bool {
     and has_gene(strand, :spot, :legs)
 }
 
-pub spec fn is_fit(strand: [Gene], wanted: [Breed]) -> Bool {
+pub spec fn can_raise_as(strand: [Gene], wanted: [Breed]) -> Bool {
   strand.size <= max_genes and has_all_legs(strand) and any breed in wanted { breed.fits(strand) }
 }
 
@@ -38,7 +38,7 @@ pub spec fn winning_ways(strand: [Gene], meals: Int, wanted: [Breed]) -> Int {
 
   decreases (max(meals, 0), 1, 0)
 
-  if is_fit(strand, wanted) { return ways.power(meals) }
+  if can_raise_as(strand, wanted) { return ways.power(meals) }
   if meals <= 0 { return 0 }
   max(
     winning_ways_after(:zigzag, strand, meals, wanted),

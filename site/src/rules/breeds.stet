@@ -3,7 +3,7 @@ import ./anatomy { Census, tally }
 import ./gene { Gene, Pattern }
 
 // `specimen` is an example in notation.stet's letters, whose shadow is shown until one is raised.
-pub table Breed | title: Str     | wanted: Str                   | specimen: Str {
+pub table Breed | title: Str     | description: Str              | specimen: Str {
   spare_boots   | "Spare Boots"  | "a spare pair of legs"        | "z.LL. w.L. sL"
   unicorn       | "Unicorn"      | "a horn"                      | "z.PL. w.L. sL"
   night_light   | "Night Light"  | "a lamp"                      | "zL w.L. s.LP."

@@ -20,7 +20,7 @@ pub fn either(a: Chance, b: Chance) -> Chance {
   certain - both_fail
 }
 
-pub fn describe(chance: Chance) -> Text {
+pub fn describe_chance(chance: Chance) -> Text {
   if chance == certain { return "certain" }
   if chance == 0 { return "no chance" }
   percent = chance * 100 / certain

@@ -3,7 +3,7 @@ pub fn odds(hits: Int, out_of: Int) -> Chance {
   certain / out_of * hits
 }
 
-test describe {
+test describe_chance {
   0                => "no chance"
   1                => "under 1%"
   odds(1, 100) - 1 => "under 1%"

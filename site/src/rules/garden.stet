@@ -12,7 +12,7 @@ import ./caterpillar {
 import ./dice { Roll }
 import ./feeding { Room, appetite, smudge, smudged_copy }
 import ./gene { Gene, Pattern, Strand }
-import ./nickname { Naming, Nickname, is_fit_to_show }
+import ./nickname { Naming, Nickname, is_showable }
 import ./prospects { lineup_chance, no_knot_does_better, ranking, two_best }
 import ./repeats { smudging_keeps_traces }
 import ./trade { Crossing }

@@ -9,14 +9,14 @@ pub const max_characters = 16
 pub const max_marks = 4
 pub const max_parts = 10
 
-// This is what a save may hold. An older one may have a name that isn't fit to show, and has to
+// This is what a save may hold. An older one may have a name that isn't showable, and has to
 // open.
 pub type Nickname = Text where not it.is_empty() and unicode.grapheme_count(it) <= max_characters
 
-pub type FitName = Nickname where is_fit_to_show(it)
+pub type ShowableName = Nickname where is_showable(it)
 
 // `hatched_with` asks for the name that the caterpillar had at first.
-pub type Naming = hatched_with | nickname(FitName)
+pub type Naming = hatched_with | nickname(ShowableName)
 
 pub type Refusal = too_long | sets_direction | piles_marks | chains_parts
 
@@ -24,7 +24,7 @@ pub type Refusal = too_long | sets_direction | piles_marks | chains_parts
 pub fn read_name(typed: Str) -> Naming {
   spec trimmed = unicode.trim(typed)
   claim fails
-    == (has_ink(trimmed) and (unicode.grapheme_count(trimmed) > 16 or not is_fit_to_show(trimmed)))
+    == (has_ink(trimmed) and (unicode.grapheme_count(trimmed) > 16 or not is_showable(trimmed)))
   claim if succeeds {
     if result is :nickname(name) { name == trimmed } else { not has_ink(trimmed) }
   }
@@ -39,7 +39,7 @@ pub fn read_name(typed: Str) -> Naming {
 }
 
 // Whether a name can be seen, and can neither reverse nor cover the text around it.
-pub fn is_fit_to_show(name: Str) -> Bool {
+pub fn is_showable(name: Str) -> Bool {
   has_ink(name) and not sets_direction(name) and not piles_marks(name) and not chains_parts(name)
 }
 

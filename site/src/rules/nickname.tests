@@ -15,8 +15,8 @@ test "what looks like one character counts as one" {
   expect read_name(character.repeat(17)) fails Refusal.too_long
 }
 
-test "ordinary names in any script, and emoji, are fit to show" {
-  expect is_fit_to_show(
+test "ordinary names in any script, and emoji, are showable" {
+  expect is_showable(
     each(
       "Zoë",
       "Nguye\u{302}\u{303}n",
@@ -42,26 +42,26 @@ test "ordinary names in any script, and emoji, are fit to show" {
 test "nothing that's invisible is a name, alone or together" {
   blanks = "\u{1} \u{ad}\u{34f}\u{115f}\u{180e}\u{200b}\u{200d}\u{200f}\u{2060}\u{2800}\u{3164}"
     + "\u{fe0f}\u{ffa0}\u{fff9}\u{fffc}\u{1d159}\u{e0020}"
-  expect not is_fit_to_show(blanks)
-  for c in blanks.chars { expect not is_fit_to_show("{c}") and is_fit_to_show("a{c}b") }
+  expect not is_showable(blanks)
+  for c in blanks.chars { expect not is_showable("{c}") and is_showable("a{c}b") }
 }
 
-test "no embedding, override or isolate is fit to show, wherever it is" {
+test "no embedding, override or isolate is showable, wherever it is" {
   for c in "\u{202a}\u{202b}\u{202c}\u{202d}\u{202e}\u{2066}\u{2067}\u{2068}\u{2069}".chars {
-    expect not is_fit_to_show(each("{c}abc", "a{c}bc", "abc{c}"))
+    expect not is_showable(each("{c}abc", "a{c}bc", "abc{c}"))
   }
 }
 
 test "a letter takes four marks of any kind, and nothing invisible starts the count again" {
   mark = each("\u{301}", "\u{323}", "\u{e49}", "\u{20dd}")
   between = each("", "\u{200b}", "\u{200d}", "\u{34f}", "\u{3164}", "\u{93e}")
-  expect is_fit_to_show("e{mark.repeat(3)}{between}{mark}".repeat(3))
-  expect not is_fit_to_show("e{mark.repeat(4)}{between}{mark}")
+  expect is_showable("e{mark.repeat(3)}{between}{mark}".repeat(3))
+  expect not is_showable("e{mark.repeat(4)}{between}{mark}")
 }
 
 test "one character can't be joined out of more than ten code points" {
-  expect is_fit_to_show("\u{1100}".repeat(10))
-  expect not is_fit_to_show(
+  expect is_showable("\u{1100}".repeat(10))
+  expect not is_showable(
     each(
       "\u{1100}".repeat(11),
       "🐛\u{200d}".repeat(5) + "🐛",

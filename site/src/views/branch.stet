@@ -57,7 +57,7 @@ view Adult(adult: Caterpillar, chance: Chance) {
           class="icon small ghost"
           aria-label="Let {@name} go"
           data-tip="Let go"
-          on.click={let_go(adult)}
+          on.click={ask_to_release(adult)}
         >
           <Icon name={icons.x}/>
         </button>
@@ -92,7 +92,7 @@ pub view DiagramButton(subject: Caterpillar) {
   </button>
 }
 
-action let_go(adult: Caterpillar) {
+action ask_to_release(adult: Caterpillar) {
   skip if running
 
   if await saving.confirm(

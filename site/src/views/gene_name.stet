@@ -22,7 +22,7 @@ pub fn follow(event: PointerEvent) {
   if edit @pressed is some(held) { held.press.follow(event) }
 }
 
-pub fn let_go() {
+pub fn end_press() {
   @shown = if @pressed is some(held) and held.press.is_tap { held.label } else { none }
   @pressed = none
 }

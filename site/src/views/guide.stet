@@ -19,7 +19,7 @@ pub view Guide() {
 
 view Plate(breed: Breed) {
   <article class="plate paper" aria-label={breed.title}>
-    <h2>{breed.title} " " <small>"has {breed.wanted}"</small></h2>
+    <h2>{breed.title} " " <small>"has {breed.description}"</small></h2>
     if game.garden.first_of(breed) is some(first) {
       <Portrait strand={first.worn} room={9}/>
       <p class="credit">"First raised: {game.name_of(first)}, {first.generation()}"</p>
@@ -36,9 +36,9 @@ pub view NextGoal() {
   <div class="goal">
     <Icon name={icons.sparkles}/>
     if game.aim is some(:breed(breed)) {
-      <p><strong>"A {breed.title} has {breed.wanted}."</strong> " {hint(breed)}"</p>
+      <p><strong>"A {breed.title} has {breed.description}."</strong> " {hint(breed)}"</p>
     } else if Breed.all.first_where(it => game.garden.first_of(it) is none) is some(breed) {
-      <p><strong>"Next, raise one with {breed.wanted}."</strong> " {hint(breed)}"</p>
+      <p><strong>"Next, raise one with {breed.description}."</strong> " {hint(breed)}"</p>
     } else {
       <p><strong>"Your field guide is complete."</strong> " Breed whatever you like."</p>
     }

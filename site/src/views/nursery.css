@@ -36,7 +36,7 @@ footer { display: flex; flex-wrap: wrap; align-items: center; gap: 0.9rem 6px; m
 .raise { align-self: stretch; height: auto; min-height: 2.75rem; margin-left: auto; background: var(--primary); color: white }
 
 /* Advice comes and goes without moving a button. */
-.outlook { display: flex; align-items: center; justify-content: space-between; margin-bottom: 8px; font-size: 0.85rem }
+.guidance { display: flex; align-items: center; justify-content: space-between; margin-bottom: 8px; font-size: 0.85rem }
 .advised { position: relative; box-shadow: 0 0 0 3px var(--ink) }
 
 .advised .best {

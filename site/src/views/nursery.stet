@@ -4,7 +4,7 @@ import ../chewing
 import ../game
 import ../rules/advice { Advice, advice_for, chance_for }
 import ../rules/anatomy { can_walk }
-import ../rules/feeding { Outlook, leaf_name, outlook }
+import ../rules/feeding { Outlook, leaf_name }
 import ../rules/garden { Youngster }
 import ../rules/gene { Pattern }
 import ../screens
@@ -57,7 +57,7 @@ view Cot(youngster: Youngster) {
     </div>
     <p class="news" role="status">{news(youngster)}</p>
     if game.aim is not none and not youngster.is_raised {
-      <div class="outlook" role="status">
+      <div class="guidance" role="status">
         <Forecast chance={chance_for(@child.worn, youngster.room(), game.wanted)}/>
         if @advice is some(step) {
           <p class="advice">"Advice: " <strong>{step_name(step)}</strong></p>
@@ -118,8 +118,8 @@ view LeafButton(youngster: Youngster, leaf: Pattern, is_advised: Bool) {
   var has_focus = false
   var began_too_soon = false
   live id = youngster.caterpillar.id
-  live chance = outlook(youngster.caterpillar.worn, leaf)
-  live is_spent = not youngster.is_hungry() or @chance == :no_effect
+  live outlook = feeding.outlook(youngster.caterpillar.worn, leaf)
+  live is_spent = not youngster.is_hungry() or @outlook == :no_effect
 
   // A press that began during the chewing doesn't count, even if it's let go afterward. Nor does
   // the second half of a double click, which a player's settings may allow to come later still.
@@ -130,7 +130,7 @@ view LeafButton(youngster: Youngster, leaf: Pattern, is_advised: Bool) {
 
   <button
     class="leaf"
-    class.risky={@chance is :risky(_)}
+    class.risky={@outlook is :risky(_)}
     class.advised={is_advised}
     class.spent={@is_spent}
     data-leaf={leaf_name(leaf)}
@@ -146,12 +146,12 @@ view LeafButton(youngster: Youngster, leaf: Pattern, is_advised: Bool) {
     if is_advised { <BestTag/> }
     <span><Icon name={icons.leaf}/>{leaf_name(leaf)}</span>
     <small>"for {leaf.part}s"</small>
-    <small class="odds">{odds_text(@chance)}</small>
+    <small class="odds">{odds_text(@outlook)}</small>
   </button>
 }
 
-fn odds_text(chance: Outlook) -> Text {
-  match chance {
+fn odds_text(outlook: Outlook) -> Text {
+  match outlook {
     :no_effect => "no effect"
     :safe => "safe"
     :risky(1) => "takes last pair"

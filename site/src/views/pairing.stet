@@ -10,7 +10,7 @@ import ../rules/gene { Strand, max_genes }
 import ../rules/prospects { brood_chance, hatchling_chance, prospect }
 import ./forecast { Forecast }
 import ./hatching
-import ./portrait { Features, describe }
+import ./portrait { Features, describe_strand }
 import ./slider { StrandSlider, needs_whole_row }
 import ./strand { Thread, Tiles }
 
@@ -146,7 +146,7 @@ view Outcome(strand: Strand, room: Int) {
     viewBox="12 -27 {room * pitch + 20} 54"
     style.--natural-width="{room * pitch + 20}px"
     role="img"
-    aria-label="New strand. {describe(strand)}"
+    aria-label="New strand. {describe_strand(strand)}"
   >
     <Thread genes={strand.size}/>
     <Tiles strand={strand}/>

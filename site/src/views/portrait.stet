@@ -9,7 +9,12 @@ pub view Portrait(strand: [Gene], room: Int, highlight: Int? = none) {
   live width = max(room, strand.size) * pitch + 100
   live left = (strand.size * pitch - @width) / 2
 
-  <svg class="portrait" viewBox="{@left} -88 {@width} 208" role="img" aria-label={describe(strand)}>
+  <svg
+    class="portrait"
+    viewBox="{@left} -88 {@width} 208"
+    role="img"
+    aria-label={describe_strand(strand)}
+  >
     <Perch genes={strand.size}/>
     if highlight is some(at) {
       <rect class="highlight" x={(at + 1) * pitch - 23} y="-86" width="46" height="204" rx="20"/>
@@ -28,14 +33,14 @@ pub view CarriedStrand(strand: [Gene], room: Int) {
     class="carried-strand"
     viewBox="{@left} -27 {@width} 54"
     role="img"
-    aria-label="Carried strand. {describe(strand)}"
+    aria-label="Carried strand. {describe_strand(strand)}"
   >
     <Thread genes={strand.size}/>
     <Tiles strand={strand}/>
   </svg>
 }
 
-pub fn describe(strand: [Gene]) -> Text {
+pub fn describe_strand(strand: [Gene]) -> Text {
   "From head to tail: {strand.map(it => it.label()).join(", ")}"
 }
 

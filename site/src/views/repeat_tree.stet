@@ -5,7 +5,7 @@ import ../rules/anatomy { pitch }
 import ../rules/gene { Gene, Origin }
 import ../rules/repeats { Repeat, repeats }
 import ./creature { Body, Perch }
-import ./portrait { describe }
+import ./portrait { describe_strand }
 import ./strand { Thread, Tiles }
 
 // The labels are in the margin, and the bands begin just past them.
@@ -39,7 +39,7 @@ pub view RepeatTree(strand: [Gene], room: Int, shows_body: Bool) {
     <svg
       viewBox="{-margin} {top} {width} {bottom - top + 8}"
       role="img"
-      aria-label={describe(strand)}
+      aria-label={describe_strand(strand)}
     >
       if shows_body {
         <g transform="translate(0 -88)"><Perch genes={strand.size}/><Body strand={strand}/></g>

@@ -4,7 +4,7 @@ import ../rules/anatomy { pitch }
 import ../rules/breeding { Lineup }
 import ../rules/trade { Crossing }
 import ./creature { Body, Perch }
-import ./portrait { describe }
+import ./portrait { describe_strand }
 import ./press { Press }
 import ./strand { Thread, Tiles }
 
@@ -29,11 +29,11 @@ pub view StrandSlider(lineup: Lineup, on.cross: Crossing) {
     }
   }
 
-  fn let_go() {
+  fn end_drag() {
     is_tap = @drag?.press.is_tap else return
-    let_go_at = @offset.round().to_int() else lineup.slip() * pitch
+    dropped_at = @offset.round().to_int() else lineup.slip() * pitch
     @drag = none
-    if not is_tap and lineup.nearest(let_go_at) is some(at) { on.cross(at) }
+    if not is_tap and lineup.nearest(dropped_at) is some(at) { on.cross(at) }
   }
 
   <svg
@@ -44,7 +44,7 @@ pub view StrandSlider(lineup: Lineup, on.cross: Crossing) {
     role="group"
     aria-label="{@name}'s strands"
     on.pointermove={follow(event)}
-    on.pointerup={let_go()}
+    on.pointerup={end_drag()}
     on.pointercancel={@drag = none}
   >
     <Perch genes={lineup.parent.worn.size}/>
@@ -54,7 +54,7 @@ pub view StrandSlider(lineup: Lineup, on.cross: Crossing) {
       class="worn"
       transform="translate(0 {worn_y})"
       role="img"
-      aria-label="Worn strand. {describe(lineup.parent.worn)}"
+      aria-label="Worn strand. {describe_strand(lineup.parent.worn)}"
     >
       <text x="10" y="5">"worn"</text>
       if @drag is not none or lineup.crossing is none { <Thread genes={lineup.parent.worn.size}/> }
@@ -65,7 +65,7 @@ pub view StrandSlider(lineup: Lineup, on.cross: Crossing) {
       class="carried"
       style.translate="{@offset}px {carried_y}px"
       role="img"
-      aria-label="Carried strand. {describe(lineup.parent.carried)}"
+      aria-label="Carried strand. {describe_strand(lineup.parent.carried)}"
       on.pointerdown={
         if event.button == 0 {
           @drag = Drag { press: Press(event), start_x: event.client_x }

@@ -3,14 +3,14 @@ part of garden
 
 // What the player knows a caterpillar as.
 pub fn Garden.name_of(self, caterpillar: Caterpillar) -> Text {
-  if @nicknames.get(caterpillar.id) is some(name) and is_fit_to_show(name) { return name }
+  if @nicknames.get(caterpillar.id) is some(name) and is_showable(name) { return name }
   caterpillar.name
 }
 
 // The same, for a parent that a birth or a repeat recalls by the name that it hatched with.
 pub fn Garden.name_of_parent(self, hatched_as: Str) -> Text {
   for id, nickname in @nicknames {
-    if name_for(id) == hatched_as and is_fit_to_show(nickname) { return nickname }
+    if name_for(id) == hatched_as and is_showable(nickname) { return nickname }
   }
 
   hatched_as

@@ -25,9 +25,9 @@ pub proof fn advised_to_raise_is_at_stake(garden: Garden, youngster: Youngster) 
 }
 
 // Whatever has been typed or saved, no name that's shown can spoil the page.
-pub proof fn every_name_is_fit_to_show(garden: Garden, one: Caterpillar, parent: Str) {
-  claim garden.name_of(one) == one.name or is_fit_to_show(garden.name_of(one))
-  claim garden.name_of_parent(parent) == parent or is_fit_to_show(garden.name_of_parent(parent))
+pub proof fn every_name_is_showable(garden: Garden, one: Caterpillar, parent: Str) {
+  claim garden.name_of(one) == one.name or is_showable(garden.name_of(one))
+  claim garden.name_of_parent(parent) == parent or is_showable(garden.name_of_parent(parent))
 }
 
 // A birth or a repeat calls a parent just what its own card does, whoever else shares the name.
