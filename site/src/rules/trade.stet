@@ -26,30 +26,24 @@ pub spec fn neighbors_match(top: [Gene], bottom: [Gene], at: Crossing) -> Bool {
       <= 2
 }
 
+// Whether the genes on both sides of the cut are alike enough for the strands to cross there.
+pub fn is_match(top: [Gene], bottom: [Gene], at: Crossing) -> Bool {
+  claim result == neighbors_match(top, bottom, at)
+
+  if not (0 < at.top < top.size and 0 < at.bottom < bottom.size) { return false }
+  ahead = difference(top[at.top - 1], bottom[at.bottom - 1]) else return false
+  behind = difference(top[at.top], bottom[at.bottom]) else return false
+  ahead + behind <= tolerance
+}
+
+// Strands can cross where they match, unless a new strand would be too long.
 pub fn can_cross(top: [Gene], bottom: [Gene], at: Crossing) -> Bool {
   claim result
     == (neighbors_match(top, bottom, at)
       and at.top + bottom.size - at.bottom <= 18
       and at.bottom + top.size - at.top <= 18)
 
-  if not (0 < at.top < top.size and 0 < at.bottom < bottom.size) { return false }
-  if max(bottom.size + at.slip(), top.size - at.slip()) > max_genes { return false }
-
-  ahead = difference(top[at.top - 1], bottom[at.bottom - 1]) else return false
-  behind = difference(top[at.top], bottom[at.bottom]) else return false
-  ahead + behind <= tolerance
-}
-
-// Whether the genes would allow a crossing there, however long the new strands would be.
-pub fn is_match(top: [Gene], bottom: [Gene], at: Crossing) -> Bool {
-  claim result == neighbors_match(top, bottom, at)
-
-  0 < at.top < top.size
-    and 0 < at.bottom < bottom.size
-    and can_cross(top[at.top - 1..=at.top], bottom[at.bottom - 1..=at.bottom], Crossing {
-      top: 1,
-      bottom: 1,
-    })
+  is_match(top, bottom, at) and max(bottom.size + at.slip(), top.size - at.slip()) <= max_genes
 }
 
 // Lists every place where the strands can cross, from head to tail.
