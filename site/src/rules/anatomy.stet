@@ -4,7 +4,9 @@ import ./gene { Form, Gene, Pattern }
 // The distance from the middle of one segment to the next, in the units of every drawing.
 pub const pitch = 44
 
-// `x` is measured from the middle of the head.
+// How far the middle of a gene's segment, or of its tile, is from the middle of the head.
+pub fn segment_x(at: Int) -> Int { (at + 1) * pitch }
+
 pub data Segment { key x: Int, gene: Gene }
 
 pub fn segments(strand: [Gene]) -> List<Segment> {
@@ -13,7 +15,7 @@ pub fn segments(strand: [Gene]) -> List<Segment> {
   claim every i in 0..strand.size { result[i].gene == strand[i] and result[i].x > 0 }
   claim every i in 1..strand.size { result[i].x == result[i - 1].x + pitch }
 
-  List.filled_by(strand.size, i => Segment { x: (i + 1) * pitch, gene: strand[i] })
+  List.filled_by(strand.size, i => Segment { x: segment_x(i), gene: strand[i] })
 }
 
 // For claims, so that they share no mistake with `tally`.

@@ -7,7 +7,7 @@ h2 small { font-size: 0.95rem; font-style: italic; font-weight: 400 }
 .why { grid-column: 1 / -1; min-height: 1lh; text-align: center; font-size: 0.85rem; color: var(--muted-foreground) }
 .slip { min-width: min(10rem, 50vw); text-align: center; font-weight: 600 }
 .outcomes { display: grid; align-content: start; gap: 6px; margin-top: 4px; padding-top: 6px; border-top: 1px dashed #d3c7a9 }
-.outcomes svg { display: block; width: 100%; margin-bottom: 2px }
+.outcomes .new-strand { display: block; width: 100%; margin-bottom: 2px }
 .ledger { font-size: 0.85rem; color: var(--muted-foreground) }
 .gold { --thread: var(--gold) }
 .teal { --thread: var(--teal) }
@@ -18,4 +18,4 @@ header, .notes, .brood { display: flex; flex-wrap: wrap; align-items: center; ju
 /* A long parent gets a whole row, and so does its partner, which mustn't swell to fill it. */
 .two-up.stacked { grid-template-columns: minmax(0, 1fr) }
 .stacked :global(.slider) { max-width: var(--natural-width); margin-inline: auto }
-.stacked .outcomes svg { max-width: var(--natural-width) }
+.stacked .outcomes .new-strand { max-width: var(--natural-width) }

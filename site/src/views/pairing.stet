@@ -10,9 +10,8 @@ import ../rules/gene { Strand, max_genes }
 import ../rules/prospects { brood_chance, hatchling_chance, prospect }
 import ./forecast { Forecast }
 import ./hatching
-import ./portrait { Features, describe_strand }
+import ./portrait { Features, Frame, StrandPicture }
 import ./slider { StrandSlider, needs_whole_row }
-import ./strand { Thread, Tiles }
 
 pub view Pairing() {
   <div class="lead">
@@ -142,15 +141,16 @@ view Nudge(seat: Seat, lineup: Lineup, direction: Int) {
 }
 
 view Outcome(strand: Strand, room: Int) {
-  <svg
-    viewBox="12 -27 {room * pitch + 20} 54"
-    style.--natural-width="{room * pitch + 20}px"
-    role="img"
-    aria-label="New strand. {describe_strand(strand)}"
-  >
-    <Thread genes={strand.size}/>
-    <Tiles strand={strand}/>
-  </svg>
+  // The two new strands start at the same place, so that it's plain which is longer.
+  frame = Frame { left: 12, width: room * pitch + 20 }
+
+  <StrandPicture
+    class="new-strand"
+    style.--natural-width="{frame.width}px"
+    kind="New"
+    strand={strand}
+    frame={frame}
+  />
   <div class="notes">
     <Features strand={strand}/>
     <Forecast chance={hatchling_chance(strand, game.wanted)}/>

@@ -1,7 +1,7 @@
 // A strand, with a line from each repeat down to the brood in which it split from its source.
 import browser
 import ../game
-import ../rules/anatomy { pitch }
+import ../rules/anatomy { pitch, segment_x }
 import ../rules/gene { Gene, Origin }
 import ../rules/repeats { Repeat, repeats }
 import ./creature { Body, Perch }
@@ -56,7 +56,7 @@ pub view RepeatTree(strand: [Gene], room: Int, shows_body: Bool) {
       }
       for at, gene in strand key at {
         if gene.history.is_empty() {
-          <path class="original" d="M{column_x(at)} {tile_bottom}V{bottom}"/>
+          <path class="original" d="M{segment_x(at)} {tile_bottom}V{bottom}"/>
         }
       }
       for era in eras {
@@ -83,7 +83,7 @@ fn height_of(label: Element) -> Int {
 }
 
 view Offshoot(repeat: Repeat, y: Int) {
-  (x, root_x) = (column_x(repeat.at), column_x(repeat.source else repeat.at))
+  (x, root_x) = (segment_x(repeat.at), segment_x(repeat.source else repeat.at))
   turn_x = x + (root_x - x).clamp(-corner, corner)
 
   <g class="offshoot" class.wild={repeat.origin is :wild(_)} class.parted={repeat.source is none}>
@@ -91,8 +91,6 @@ view Offshoot(repeat: Repeat, y: Int) {
     <circle cx={root_x} cy={y} r="6"/>
   </g>
 }
-
-fn column_x(at: Int) -> Int { (at + 1) * pitch }
 
 // The band for the repeats that began together. Each has a lane of its own there, so that no line
 // runs along another, or through another's dot.

@@ -4,11 +4,11 @@ import ../rules/anatomy { pitch }
 import ../rules/breeding { Lineup }
 import ../rules/trade { Crossing }
 import ./creature { Body, Perch }
-import ./portrait { describe_strand }
+import ./portrait { Frame, describe_strand, strand_y }
 import ./press { Press }
 import ./strand { Thread, Tiles }
 
-const worn_y = 88
+const worn_y = strand_y
 const knot_y = 132
 const carried_y = 176
 const margins = 110
@@ -92,8 +92,6 @@ pub view StrandSlider(lineup: Lineup, on.cross: Crossing) {
     }
   </svg>
 }
-
-data Frame { left: Int, width: Int }
 
 // With room for any more genes than this, a tile would be under 24 pixels in a window of 1280.
 const widest_frame = 21
