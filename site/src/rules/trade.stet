@@ -43,7 +43,9 @@ pub fn can_cross(top: [Gene], bottom: [Gene], at: Crossing) -> Bool {
       and at.top + bottom.size - at.bottom <= 18
       and at.bottom + top.size - at.top <= 18)
 
-  is_match(top, bottom, at) and max(bottom.size + at.slip(), top.size - at.slip()) <= max_genes
+  // The length comes first, since it rules out most places on long strands at little cost.
+  longer = max(bottom.size + at.slip(), top.size - at.slip())
+  longer <= max_genes and is_match(top, bottom, at)
 }
 
 // Lists every place where the strands can cross, from head to tail.
