@@ -5,7 +5,6 @@ import widgets/tooltips
 import ./chewing
 import ./game
 import ./rules/garden
-import ./saving
 import ./screens { Screen }
 import ./views/branch { Branch }
 import ./views/diagram { Diagram }
@@ -18,15 +17,15 @@ import ./views/pairing { Pairing }
 import ./views/renaming { Renaming }
 
 // Every move and every question goes through the check that the garden is the one the player saw.
-claim never uses Storage.set except [saving.play]
-claim never uses dialog.confirm except [saving.confirm]
+claim never uses Storage.set except [game.play]
+claim never uses dialog.confirm except [game.confirm]
 
 // No control can feed a youngster without the check that it has finished chewing.
 claim before garden.Garden.feed(_, id) { chewing.is_chewing(id) returned false }
 
 // No control can hatch over a youngster that's at stake, unless the player has said yes.
 claim before garden.Garden.hatch(current) {
-  current.at_stake().is_empty() or saving.confirm returned true
+  current.at_stake().is_empty() or game.confirm returned true
 }
 
 view Page() {
@@ -56,10 +55,10 @@ view Page() {
     <Renaming/>
     <GeneName/>
     <tooltips.Tooltips/>
-    <toasts.ToastList class.lifted={saving.is_unsaved}/>
+    <toasts.ToastList class.lifted={game.is_unsaved}/>
     <dialog.ConfirmDialog/>
   </div>
-  if saving.is_unsaved {
+  if game.is_unsaved {
     <p class="unsaved" role="alert">
       "Your changes couldn't be saved on this device. Closing or reloading the page will lose them."
     </p>
@@ -68,7 +67,7 @@ view Page() {
 
 view Screens() {
   <main>
-    if saving.is_unreadable {
+    if game.is_unreadable {
       <p class="alert warning">"Your saved garden couldn't be read, so this is a new one."</p>
     }
     <NextGoal/>
@@ -99,7 +98,7 @@ action start_over() {
   skip if running
 
   detail = "This lets go of every caterpillar that you've bred, and empties your field guide."
-  if await saving.confirm(
+  if await game.confirm(
     "Start a new garden?",
     detail: detail,
     accept: "Start over",

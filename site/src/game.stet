@@ -1,4 +1,7 @@
-// The player's garden, and the moves that the controls make. Chance enters the game only here.
+// The moves that the controls make. Chance enters the game only here. The garden itself is in
+// saving.stet, which guards and saves each move.
+import storage
+import widgets/dialog
 import widgets/toasts
 import ./chewing
 import ./rules/aim { Aim }
@@ -8,9 +11,9 @@ import ./rules/garden { Garden, Seat }
 import ./rules/gene { Pattern }
 import ./rules/nickname { Naming }
 import ./rules/trade { Crossing }
-import ./saving { play }
 
-pub live garden = saving.garden
+part saving
+
 pub live aim = @garden.aim
 pub live wanted = @garden.wanted()
 

@@ -3,10 +3,7 @@
 // A player decides on a move by what the page shows, so it's made only on that very garden. Another
 // tab can change the garden at two times: while a question is open, which `ask` guards, and before
 // this tab has heard of it, which `play` guards.
-import storage
-import widgets/dialog
-import widgets/toasts
-import ./rules/garden { Garden }
+part of game
 
 const save_key = "garden"
 

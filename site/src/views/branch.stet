@@ -5,7 +5,6 @@ import ../ranking
 import ../rules/caterpillar { Caterpillar }
 import ../rules/chance { Chance }
 import ../rules/garden { Seat }
-import ../saving
 import ../screens
 import ./forecast { Forecast }
 import ./portrait { CarriedStrand, Features, Portrait }
@@ -95,7 +94,7 @@ pub view DiagramButton(subject: Caterpillar) {
 action ask_to_release(adult: Caterpillar) {
   skip if running
 
-  if await saving.confirm(
+  if await game.confirm(
     "Let {game.name_of(adult)} go?",
     detail: "You won't be able to breed from it again.",
     accept: "Let go",

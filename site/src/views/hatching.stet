@@ -1,6 +1,5 @@
 // The step from the pair to the nursery.
 import ../game
-import ../saving
 import ../screens
 
 pub action hatch() {
@@ -23,7 +22,7 @@ fn may_leave() -> Bool {
     detail.add(" You'd lose {how_many} that your field guide still lacks: {listed(breeds)}.")
   }
 
-  await saving.confirm(
+  await game.confirm(
     "Leave {listed(names)} behind?",
     detail: detail,
     accept: "Hatch anyway",

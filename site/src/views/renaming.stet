@@ -4,7 +4,6 @@ import widgets/dialog
 import ../game
 import ../rules/caterpillar { Caterpillar }
 import ../rules/nickname { Naming, Refusal, max_characters, max_marks, max_parts, read_name }
-import ../saving
 
 // The box keeps the name that it opened with, even if another tab changes that meanwhile.
 data Question { name: Text, hatched_as: Text, answer: Answer? = none }
@@ -26,7 +25,7 @@ action ask_to_rename(adult: Caterpillar) {
   skip if running
 
   @question = Question { name: game.name_of(adult), hatched_as: adult.name }
-  if await saving.ask(() => await new_name()) is some(naming) { game.rename(adult.id, naming) }
+  if await game.ask(() => await new_name()) is some(naming) { game.rename(adult.id, naming) }
   @question = none
 }
 

@@ -23,10 +23,19 @@ pub view RepeatTree(strand: [Gene], room: Int, shows_body: Bool) {
       aria-label={describe_strand(strand)}
     >
       if shows_body {
-        <g transform="translate(0 {-strand_y})"><Perch genes={strand.size}/><Body strand={strand}/></g>
+        <g transform="translate(0 {-strand_y})">
+          <Perch genes={strand.size}/><Body strand={strand}/>
+        </g>
       }
       for era in layout.eras {
-        <rect class="band" x={band_left} y={era.top} width={layout.band_width} height={era.height} rx="10"/>
+        <rect
+          class="band"
+          x={band_left}
+          y={era.top}
+          width={layout.band_width}
+          height={era.height}
+          rx="10"
+        />
       }
       for at, gene in strand key at {
         if gene.history.is_empty() {

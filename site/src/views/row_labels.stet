@@ -1,5 +1,5 @@
-// The words beside a diagram's bands. They aren't in the SVG, so they don't shrink with it, and they
-// wrap instead.
+// The words beside a diagram's bands. They aren't in the SVG, so they don't shrink with it, and
+// they wrap instead.
 import browser
 import ../game
 import ../rules/gene { Origin }

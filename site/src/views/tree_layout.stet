@@ -46,7 +46,6 @@ pub fn lay_out(strand: [Gene], room: Int, shows_body: Bool, label_heights: [Int]
   }
 }
 
-
 // The band for the repeats that began together. Each has a lane of its own there, so that no line
 // runs along another, or through another's dot.
 pub data Era { key origin: Origin, top: Int, height: Int, repeats: List<Repeat> }
