@@ -1,7 +1,7 @@
 // A player decides on a move by what the page shows, so it mustn't land on any other garden.
 import json
 import test_tabs { BrowserTab, css, open_tab }
-import ./helpers/gardens { late_game, pip, sloe, teasel, with_adults, with_raised }
+import ./helpers/gardens { late_game, pip, renamed, sloe, teasel, with_adults, with_raised }
 import ./helpers/playing { aim_for, best_knot, of_pip, of_young, open_garden, open_with_pip }
 import ./helpers/reading { aim_shown, expect_pip_is_called }
 import ./rules/dice { loaded }
@@ -145,6 +145,17 @@ test "a name that's typed for one Pip isn't given to the Pip of another tab's ne
   expect first.has_text(css(".toasts"), "The garden has changed in another tab")
   expect first.count(css("dialog")) == 0
   expect_pip_is_called(first, "Pip")
+}
+
+test "an open Rename box keeps its name and what's typed, when another tab renames that adult" {
+  tab = open_with_pip()
+  tab.click("Rename Pip")
+  tab.type("Name", "Sir Boots")
+  tab.store(:local, "garden", json.encode(renamed(with_raised([pip]), pip, "Lady Boots")))
+  expect tab.texts(css("dialog h2")) == ["Rename Pip"] and tab.value("Name") == "Sir Boots"
+  tab.click("Cancel")
+  expect not tab.has_text(css("body"), "The garden has changed in another tab")
+  expect_pip_is_called(tab, "Lady Boots")
 }
 
 test "a garden that couldn't be saved isn't taken for another tab's" {
